@@ -1,0 +1,98 @@
+// Turns a field's stored bits into the value that a probe expects, without ever changing it.
+
+import ./layouts { PointerWidth, Type, Width }
+
+// A value's case comes from the type that the probe expects, whatever the running version stores.
+pub type Reading =
+  | signed(Int)
+  | unsigned(u64)
+  | float(F64)
+  | pointer(u64)
+  | absent        // The field is optional, and the running version doesn't have it.
+  | cannot_fit    // The expected type can't hold the stored value exactly.
+  | null_pointer  // A pointer on the way to the field is null.
+  | unreadable    // The field, or a pointer on the way to it, is outside the memory.
+
+Reading is Shown {
+  fn text(self) -> Text {
+    match self {
+      :signed(n) => "{n}"
+      :unsigned(n) => "{n}"
+      :float(x) => "{x}"
+      :pointer(address) => "0x{address.hex(1)}"
+      :absent => "absent"
+      :cannot_fit => "cannot fit"
+      :null_pointer => "behind a null pointer"
+      :unreadable => "unreadable"
+    }
+  }
+}
+
+// A type that can be loaded in one piece.
+pub type Scalar = signed(Width) | unsigned(Width) | float32 | float64 | pointer(PointerWidth)
+
+pub type Kind = integer | float | pointer
+
+pub fn scalar_of(type: Type, pointer_width: PointerWidth) -> Scalar? {
+  match type {
+    :signed(width) => :signed(width)
+    :unsigned(width) => :unsigned(width)
+    :float32 => :float32
+    :float64 => :float64
+    :pointer(_) | :opaque_pointer => :pointer(pointer_width)
+    :array(_, _) | :record(_) => none
+  }
+}
+
+pub fn Scalar.kind(self) -> Kind {
+  match self {
+    :signed(_) | :unsigned(_) => :integer
+    :float32 | :float64 => :float
+    :pointer(_) => :pointer
+  }
+}
+
+pub fn Scalar.width(self) -> Width {
+  match self {
+    :signed(width) | :unsigned(width) => width
+    :pointer(width) => width
+    :float32 => 32
+    :float64 => 64
+  }
+}
+
+// The range of an integer or a pointer.
+pub fn Scalar.lowest(self) -> i128 {
+  if self is :signed(width) { -(i128(1) << (width - 1)) } else { 0 }
+}
+
+pub fn Scalar.highest(self) -> i128 {
+  (i128(1) << if self is :signed(width) { width - 1 } else { @width() }) - 1
+}
+
+// The field is in the low bits, and those above it are ignored.
+pub fn decode(bits: u64, stored: Scalar, expected: Scalar) -> Reading {
+  require stored.kind() == expected.kind()
+
+  match expected {
+    :signed(_) => :signed(Int(fitted(bits, stored, expected) else return :cannot_fit))
+    :unsigned(_) => :unsigned(u64(fitted(bits, stored, expected) else return :cannot_fit))
+    :pointer(_) => :pointer(u64(fitted(bits, stored, expected) else return :cannot_fit))
+    :float64 => :float(float_value(bits, stored))
+    :float32 => {
+      value = float_value(bits, stored)
+      if value.is_nan() or F64(F32(value)) == value { :float(value) } else { :cannot_fit }
+    }
+  }
+}
+
+fn fitted(bits: u64, stored: Scalar, expected: Scalar) -> i128? {
+  modulus = i128(1) << stored.width()
+  unsigned = i128(bits) & (modulus - 1)
+  value = if unsigned > stored.highest() { unsigned - modulus } else { unsigned }
+  if expected.lowest() <= value <= expected.highest() { value } else { none }
+}
+
+fn float_value(bits: u64, stored: Scalar) -> F64 {
+  if stored is :float32 { F64(F32.from_bits(u32.wrap(bits))) } else { F64.from_bits(bits) }
+}

@@ -1,0 +1,41 @@
+const ones: u64 = 0xffff_ffff_ffff_ffff
+
+test decode {
+  0xff, :signed(8), :signed(64)                   => :signed(-1)
+  0xff, :unsigned(8), :signed(64)                 => :signed(255)
+  0xff, :signed(8), :unsigned(64)                 => :cannot_fit
+  0xff, :unsigned(8), :signed(8)                  => :cannot_fit
+  0x7f, :unsigned(8), :signed(8)                  => :signed(127)
+  0xff80, :signed(16), :signed(8)                 => :signed(-128)
+  0xff7f, :signed(16), :signed(8)                 => :cannot_fit
+  0x0100, :unsigned(16), :unsigned(8)             => :cannot_fit
+  0b1111_0101, :unsigned(3), :unsigned(8)         => :unsigned(5)
+  0b0000_0101, :signed(3), :signed(8)             => :signed(-3)
+  1, :signed(1), :signed(32)                      => :signed(-1)
+  ones, :unsigned(64), :unsigned(64)              => :unsigned(ones)
+  ones, :unsigned(64), :signed(64)                => :cannot_fit
+  ones, :signed(64), :unsigned(64)                => :cannot_fit
+  ones, :signed(64), :signed(1)                   => :signed(-1)
+  0x8000_0000_0000_0000, :signed(64), :signed(64) => :signed(Int.min_value())
+  ones, :pointer(32), :pointer(64)                => :pointer(0xffff_ffff)
+  0x1_0000_0000, :pointer(64), :pointer(32)       => :cannot_fit
+}
+
+fn narrowed(value: F64) -> Reading { decode(value.bits(), :float64, :float32) }
+
+test "a float is narrowed only if nothing is lost" {
+  for value in [0.5, 16_777_216.0, F64.infinity()] { expect narrowed(value) == :float(value) }
+  for value in [0.1, 16_777_217.0, 1e300, 1e-300] { expect narrowed(value) == :cannot_fit }
+}
+
+test "a NaN and a negative zero survive narrowing" {
+  expect narrowed(0.0 / 0.0) is :float(nan) and nan.is_nan()
+  expect narrowed(-0.0) is :float(zero) and zero.bits() == u64(1) << 63
+}
+
+test "a 32-bit float fits either width, however it's stored" (x: F32) {
+  expected = each(Scalar.float32, :float64)
+  (bits, stored) = each((u64(x.bits()), Scalar.float32), (F64(x).bits(), Scalar.float64))
+  :float(value) = decode(bits, stored, expected) else panic("it didn't fit")
+  expect if x.is_nan() { value.is_nan() } else { value.bits() == F64(x).bits() }
+}
