@@ -74,6 +74,8 @@ pub fn Layout.new(records: [Record], pointer_width: PointerWidth = 64) -> Layout
   layout
 }
 
+internal fn Layout.has_record(self, name: Str) -> Bool { @records.has(name) }
+
 // Returns every field of that name in a record, or in the anonymous records inside it.
 internal fn Layout.fields_named(self, record: Str, name: Str) -> [Field] {
   @records.get(record)?.fields.get(name) else []

@@ -44,7 +44,7 @@ pub fn scalar_of(type: Type, pointer_width: PointerWidth) -> Scalar? {
   }
 }
 
-pub fn Scalar.kind(self) -> Kind {
+internal fn Scalar.kind(self) -> Kind {
   match self {
     :signed(_) | :unsigned(_) => :integer
     :float32 | :float64 => :float
@@ -52,7 +52,7 @@ pub fn Scalar.kind(self) -> Kind {
   }
 }
 
-pub fn Scalar.width(self) -> Width {
+internal fn Scalar.width(self) -> Width {
   match self {
     :signed(width) | :unsigned(width) => width
     :pointer(width) => width
@@ -62,11 +62,11 @@ pub fn Scalar.width(self) -> Width {
 }
 
 // The range of an integer or a pointer.
-pub fn Scalar.lowest(self) -> i128 {
+internal fn Scalar.lowest(self) -> i128 {
   if self is :signed(width) { -(i128(1) << (width - 1)) } else { 0 }
 }
 
-pub fn Scalar.highest(self) -> i128 {
+internal fn Scalar.highest(self) -> i128 {
   (i128(1) << if self is :signed(width) { width - 1 } else { @width() }) - 1
 }
 

@@ -64,6 +64,11 @@ fn Candidates.add_step(edit self, layout: Layout, from: Place, step: Step) {
   }
 }
 
+// Returns the type of each candidate. It has more than one item if there's more than one candidate.
+pub fn Candidates.types(self) -> List<Type> {
+  @places.values().flat_map(places => places.map(place => place.type))
+}
+
 // Ends the search, for a path that should lead to a value of this kind.
 pub fn Candidates.outcome(self, layout: Layout, kind: Kind) -> Outcome {
   var matches = List<Location>(), saw_wrong_kind = @saw_wrong_kind
