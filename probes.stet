@@ -30,6 +30,14 @@ pub type BadSyntax = paths.BadSyntax
 // `parent->times[1].nanos`.
 pub type Request = required(Text) | optional(Text)
 
+// Another name that the running version may use. It's a candidate alongside the original name, and
+// neither is preferred.
+pub type Alias =
+  | root(Text)  // Another name for the root record. The names of other records are never compared.
+  // An expected record, a path in it, and another path to try wherever a request has that one. So
+  // `:field("task", "uid", "cred->uid")` covers both `uid` and `parent->uid`.
+  | field(Text, Text, Text)
+
 // A mistake in the probe itself, whichever version is running.
 pub type BadProbe =
   | bad_syntax(BadSyntax)
@@ -50,8 +58,12 @@ BadProbe is Shown {
   }
 }
 
-// Why a probe can't be bound to a version. Each case starts with the path.
-pub type Refusal = missing(Text) | wrong_kind(Text) | ambiguous(Text, Location, Location)
+// Why a probe can't be bound to a version. The first three cases start with the path.
+pub type Refusal =
+  | missing(Text)
+  | wrong_kind(Text)
+  | ambiguous(Text, Location, Location)
+  | ambiguous_root(Text, Text)
 
 Refusal is Shown {
   fn text(self) -> Text {
@@ -59,49 +71,117 @@ Refusal is Shown {
       :missing(path) => "{path} is required, but the running version doesn't have it"
       :wrong_kind(path) => "{path} leads to or through a field of another kind"
       :ambiguous(path, one, other) => "{path} is ambiguous: it could be {one}, or {other}"
+      :ambiguous_root(one, other) => "the root record is ambiguous: it could be {one}, or {other}"
     }
   }
 }
 
 // Paths that have been checked against the types that they were written for.
-pub type Probe { root: Text, queries: List<Query> }
+pub type Probe { root: Text, root_aliases: List<Text>, queries: List<Query> }
 
-data Query { path: Text, is_optional: Bool, steps: List<Step>, expected: Scalar }
+// A path and its alternatives. The legs are in order of where they start.
+data Query { path: Text, is_optional: Bool, step_count: Size, legs: List<Leg>, expected: Scalar }
+
+// One way to cover the steps from..to of a path.
+data Leg { from: Size, to: Size, steps: List<Step> }
+
+// A field's alias, once it has been parsed.
+data Rewrite { record: Text, original: List<Step>, replacement: List<Step> }
 
 // Only the names and types in `expected` matter, and not its offsets.
-pub fn Probe.new(expected: Layout, root: Str, requests: [Request]) -> Probe fails BadProbe {
+pub fn Probe.new(expected: Layout, root: Str, requests: [Request], aliases: [Alias] = []) -> Probe
+    fails BadProbe {
   if not expected.has_record(root) { fail :unknown_record(root) }
-  Probe { root, queries: requests.map(request => Query.new(expected, root, request)) }
+
+  var root_aliases = List<Text>(), rewrites = List<Rewrite>()
+  for alias in aliases {
+    match alias {
+      :root(name) => if name != root { root_aliases.push_unique(name) }
+      :field(record, path, other) => rewrites.push(Rewrite.new(expected, record, path, other))
+    }
+  }
+
+  queries = requests.map(request => Query.new(expected, root, request, rewrites))
+  Probe { root, root_aliases, queries }
 }
 
-fn Query.new(expected: Layout, root: Str, request: Request) -> Query fails BadProbe {
+fn Rewrite.new(expected: Layout, record: Str, path: Str, other: Str) -> Rewrite fails BadProbe {
+  if not expected.has_record(record) { fail :unknown_record(record) }
+  original = parse(path)
+  _ = only_type(Candidates.at_root(record).after(expected, original), path)
+  Rewrite { record, original, replacement: parse(other) }
+}
+
+fn Query.new(expected: Layout, root: Str, request: Request, rewrites: [Rewrite]) -> Query
+    fails BadProbe {
   path = match request {
     :required(text) | :optional(text) => text
   }
 
-  steps = paths.parse(path) catch problem { fail :bad_syntax(problem) }
-  var candidates = Candidates.at_root(root)
-  for step in steps { candidates = candidates.after(expected, step) }
-  type = match candidates.types() {
+  steps = parse(path)
+  var candidates = Candidates.at_root(root), legs = List<Leg>()
+  for from, step in steps {
+    legs.push(Leg { from, to: from + 1, steps: [step] })
+    types = candidates.types()
+    for rewrite in rewrites {
+      is_in_record = types.any(type => type is :record(name) and name == rewrite.record)
+      if is_in_record and steps[from..].first_items(rewrite.original.size) == rewrite.original {
+        legs.push(Leg { from, to: from + rewrite.original.size, steps: rewrite.replacement })
+      }
+    }
+
+    candidates = candidates.after(expected, [step])
+  }
+
+  type = only_type(candidates, path)
+  scalar = scalar_of(type, expected.pointer_width) else fail :not_a_value(path)
+  Query {
+    path,
+    is_optional: request is :optional(_),
+    step_count: steps.size,
+    legs,
+    expected: scalar,
+  }
+}
+
+fn parse(path: Str) -> List<Step> fails BadProbe {
+  paths.parse(path) catch problem { fail :bad_syntax(problem) }
+}
+
+fn only_type(candidates: Candidates, path: Str) -> Type fails BadProbe {
+  match candidates.types() {
     [only] => only
     [] => fail :unknown_path(path)
     else => fail :ambiguous_path(path)
   }
-
-  scalar = scalar_of(type, expected.pointer_width) else fail :not_a_value(path)
-  Query { path, is_optional: request is :optional(_), steps, expected: scalar }
 }
 
 // Finds each path in the running version. It fails at the first one that can't be bound.
 pub fn Probe.bind(self, running: Layout) -> Binding fails Refusal {
-  targets = @queries.map(query => query.target(query.search(running, @root)))
+  root = @root_in(running)
+  targets = @queries.map(query => query.target(query.search(running, root)))
   bindings.flatten(targets, running.pointer_width)
 }
 
+// The root is chosen once, or two paths could read the same bytes as two different records.
+fn Probe.root_in(self, running: Layout) -> Text fails Refusal {
+  match ([@root] + @root_aliases).filter(name => running.has_record(name)) {
+    [] => @root  // Every path will be missing.
+    [only] => only
+    [one, other, ..] => fail :ambiguous_root(one, other)
+  }
+}
+
 fn Query.search(self, running: Layout, root: Str) -> Outcome {
-  var candidates = Candidates.at_root(root)
-  for step in @steps { candidates = candidates.after(running, step) }
-  candidates.outcome(running, @expected.kind())
+  // reached[n] has the places that the first n steps could mean, by any mix of names.
+  var reached = List.filled(@step_count + 1, Candidates.empty())
+  reached[0] = Candidates.at_root(root)
+  for leg in @legs {
+    arrivals = reached[leg.from].after(running, leg.steps)
+    reached[leg.to].merge(arrivals)
+  }
+
+  reached[@step_count].outcome(running, @expected.kind())
 }
 
 // Returns none if the field should read as absent.

@@ -95,3 +95,73 @@ test mistake {
   "task", "times[0]"                 => "times[0] is a record or an array, and not a number or a pointer"
   "task", "parent->"                 => "\"parent->\" stops being a field path at byte 8"
 }
+
+fn probe_for(path: Str, aliases: [Alias]) -> Probe {
+  Probe(original(), "task", [:optional(path)], aliases)
+}
+
+fn location_of(probe: Probe, running: Layout) -> (List<Size>, Size) {
+  [group] = probe.bind(running).groups else panic("the path wasn't found")
+  (group.pointers, group.loads[0].offset)
+}
+
+test "an alias applies wherever a path passes through its record" {
+  aliases: List<Alias> = [:field("task", "parent", "owner"), :field("task", "pid", "id")]
+  running = task_with([:field("owner", 16, :pointer("task")), :field("id", 3, :signed(8))])
+  expect location_of(probe_for("parent->parent->pid", aliases), running) == ([16, 16], 3)
+}
+
+test "an alias can follow a field into a named record, behind a pointer, or out of a record" {
+  running = task_with([
+    :field("born", 2, :signed(16)),
+    :field("clock", 8, :record("time")),
+    :field("timer", 24, :pointer("time")),
+  ])
+
+  inside = probe_for("pid", [:field("task", "pid", "clock.seconds")])
+  behind = probe_for("pid", [:field("task", "pid", "timer->seconds")])
+  outside = probe_for("times[0].seconds", [:field("task", "times[0].seconds", "born")])
+  expect location_of(inside, running) == ([], 8)
+  expect location_of(behind, running) == ([24], 0)
+  expect location_of(outside, running) == ([], 2)
+}
+
+test "an alias doesn't apply to another record's field, or to another alias" {
+  expected = task_with([:field("seconds", 0, :signed(32)), :field("ticks", 4, :signed(32))])
+  probe = Probe(
+    expected,
+    "task",
+    [:optional("seconds")],
+    [
+      :field("time", "seconds", "age"),
+      :field("task", "seconds", "ticks"),
+      :field("task", "ticks", "age"),
+    ],
+  )
+
+  expect read_numbered(probe, task_with([:field("age", 0, :signed(8))])) == [:absent]
+}
+
+test "a name and its alias can both exist, but only in the same place" {
+  probe = probe_for("pid", [:field("task", "pid", "id")])
+  together = task_with([:field("pid", 4, :signed(8)), :field("id", 4, :signed(8))])
+  apart = task_with([:field("pid", 4, :signed(8)), :field("id", 5, :signed(8))])
+  expect read_numbered(probe, together) == [:signed(5)]
+  expect probe.bind(apart) fails :ambiguous("pid", _, _)
+}
+
+test "the root record can be renamed, but only one of its names may exist" {
+  probe = probe_for("pid", [:root("thread"), :root("thread"), :root("task")])
+  thread = Record { name: "thread", size: 8, members: [:field("pid", 6, :signed(8))] }
+  task = Record { name: "task", size: 8, members: [] }
+  expect read_numbered(probe, Layout([thread])) == [:signed(7)]
+  expect read_numbered(probe, Layout([task])) == [:absent]
+  expect refusal(probe, Layout([thread, task]))
+    == "the root record is ambiguous: it could be task, or thread"
+}
+
+test "a misspelled alias is a mistake in the probe" {
+  expect probe_for("pid", [:field("tsak", "pid", "id")]) fails :unknown_record("tsak")
+  expect probe_for("pid", [:field("task", "pdi", "id")]) fails :unknown_path("pdi")
+  expect probe_for("pid", [:field("task", "pid", "id.")]) fails :bad_syntax(_)
+}

@@ -25,6 +25,8 @@ pub type Candidates { places: Map<Type, List<Place>> = Map(), saw_wrong_kind: Bo
 
 pub type Outcome = found(Location) | ambiguous(Location, Location) | wrong_kind | missing
 
+pub fn Candidates.empty() -> Candidates { Candidates {} }
+
 pub fn Candidates.at_root(record: Str) -> Candidates {
   var candidates = Candidates {}
   candidates.add(Place { pointers: [], bit_offset: 0, type: :record(record) })
@@ -38,13 +40,25 @@ fn Candidates.add(edit self, take place: Place) {
   if same_type.size < 2 { same_type.push_unique(place) }
 }
 
-pub fn Candidates.after(self, layout: Layout, step: Step) -> Candidates {
-  var next = Candidates { saw_wrong_kind: @saw_wrong_kind }
-  for _, places in @places {
-    for place in places { next.add_step(layout, place, step) }
+pub fn Candidates.merge(edit self, other: Candidates) {
+  @saw_wrong_kind = @saw_wrong_kind or other.saw_wrong_kind
+  for _, places in other.places {
+    for place in places { @add(place) }
+  }
+}
+
+pub fn Candidates.after(self, layout: Layout, steps: [Step]) -> Candidates {
+  var current = self
+  for step in steps {
+    var next = Candidates { saw_wrong_kind: current.saw_wrong_kind }
+    for _, places in current.places {
+      for place in places { next.add_step(layout, place, step) }
+    }
+
+    current = next
   }
 
-  next
+  current
 }
 
 fn Candidates.add_step(edit self, layout: Layout, from: Place, step: Step) {

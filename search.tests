@@ -2,9 +2,7 @@ import ./layouts { Member, Record }
 import ./paths
 
 fn search(layout: Layout, path: Str, kind: Kind = :integer) -> Outcome {
-  var candidates = Candidates.at_root("task")
-  for step in paths.parse(path) { candidates = candidates.after(layout, step) }
-  candidates.outcome(layout, kind)
+  Candidates.at_root("task").after(layout, paths.parse(path)).outcome(layout, kind)
 }
 
 fn task_with(take members: List<Member>) -> Layout {
