@@ -1,0 +1,168 @@
+// A slow and plain version of the package, written from SPEC.md and NOTES.md. It lists every
+// candidate for a path, and reads memory one bit at a time. It only shares the package's types.
+import ../probes { Member, Memory, Reading, Record, Type }
+
+pub type Move = name(Text) | item(Size) | arrow
+
+pub data Program { records: List<Record>, pointer_width: Int }
+pub data Rename { record: Text, from: List<Move>, to: List<Move> }
+
+// The offsets are in bits. All but the last are of pointers to follow.
+pub data Spot { offsets: List<Int>, type: Type }
+
+pub type Verdict = found(Spot) | ambiguous | wrong_kind | missing
+
+pub fn judge(expected: Program, running: Program, path: [Move], renames: [Rename]) -> Verdict {
+  wanted = kind(type_at(expected, path))
+  var matches = List<Spot>(), is_wrong_kind = false
+  for spelling in spellings(expected, path, 0, renames) {
+    for spot in walk(running, spelling, edit is_wrong_kind) {
+      if kind(spot.type) != wanted {
+        is_wrong_kind = true
+      } else {
+        // What a pointer points to makes no difference to its value.
+        matches.push_unique(
+          if wanted == "pointer" { Spot { ..spot, type: :opaque_pointer } } else { spot }
+        )
+      }
+    }
+  }
+
+  match matches {
+    [] => if is_wrong_kind { :wrong_kind } else { :missing }
+    [only] => :found(only)
+    else => :ambiguous
+  }
+}
+
+pub fn type_at(expected: Program, path: [Move]) -> Type {
+  var is_wrong_kind = false
+  walk(expected, path, edit is_wrong_kind)[0].type
+}
+
+fn kind(type: Type) -> Str {
+  match type {
+    :signed(_) | :unsigned(_) => "integer"
+    :float32 | :float64 => "float"
+    :pointer(_) | :opaque_pointer => "pointer"
+    :array(_, _) | :record(_) => "neither"
+  }
+}
+
+// Returns every way to write path[at..].
+fn spellings(expected: Program, path: [Move], at: Int, renames: [Rename]) -> List<List<Move>> {
+  if at == path.size { return [[]] }
+  var all = spellings(expected, path, at + 1, renames).map(rest => path[at..at + 1] + rest)
+  for rename in renames {
+    end = at + rename.from.size
+    if end > path.size or path[at..end] != rename.from { continue }
+    if type_at(expected, path[..at]) != :record(rename.record) { continue }
+    all.append(spellings(expected, path, end, renames).map(rest => rename.to + rest))
+  }
+
+  all
+}
+
+fn walk(program: Program, path: [Move], edit is_wrong_kind: Bool) -> List<Spot> {
+  var spots: List<Spot> = [Spot { offsets: [0], type: :record("node") }]
+  for move in path {
+    var next = List<Spot>()
+    for spot in spots {
+      match (move, spot.type) {
+        (:name(name), :record(record)) => {
+          next.append(lookup(record_named(program, record).members, name, spot))
+        }
+        (:item(index), :array(element, count)) => if index < count {
+          next.push(moved(spot, index * bit_size(program, element), element))
+        }
+        (:arrow, :pointer(record)) => {
+          next.push(Spot { offsets: spot.offsets + [0], type: :record(record) })
+        }
+        else => is_wrong_kind = true
+      }
+    }
+
+    spots = next
+  }
+
+  spots
+}
+
+fn lookup(members: [Member], wanted: Str, spot: Spot) -> List<Spot> {
+  var spots = List<Spot>()
+  for member in members {
+    match member {
+      :field(name, bytes, type) => if name == wanted { spots.push(moved(spot, 8 * bytes, type)) }
+      :bit_field(name, bits, type) => if name == wanted { spots.push(moved(spot, bits, type)) }
+      :anonymous(bytes, inner) =>
+        spots.append(lookup(inner, wanted, moved(spot, 8 * bytes, spot.type)))
+    }
+  }
+
+  spots
+}
+
+fn moved(spot: Spot, bits: Int, type: Type) -> Spot {
+  var offsets = spot.offsets
+  offsets[offsets.size - 1] += bits
+  Spot { offsets, type }
+}
+
+fn record_named(program: Program, name: Str) -> Record {
+  program.records.first_where(record => record.name == name) else panic("no record {name}")
+}
+
+fn bit_size(program: Program, type: Type) -> Int {
+  match type {
+    :signed(width) | :unsigned(width) => width
+    :float32 => 32
+    :float64 => 64
+    :pointer(_) | :opaque_pointer => program.pointer_width
+    :array(element, count) => count * bit_size(program, element)
+    :record(name) => 8 * record_named(program, name).size
+  }
+}
+
+pub fn read(
+  expected: Program,
+  wanted: Type,
+  running: Program,
+  spot: Spot,
+  memory: Memory,
+  root: u64,
+) -> Reading {
+  var address = i128(root)
+  for offset in spot.offsets[..spot.offsets.size - 1] {
+    address = number_at(memory, 8 * address + offset, running.pointer_width) else return :unreadable
+    if address == 0 { return :null_pointer }
+  }
+
+  width = bit_size(running, spot.type)
+  first_bit = 8 * address + spot.offsets[spot.offsets.size - 1]
+  var number = number_at(memory, first_bit, width) else return :unreadable
+  if spot.type is :signed(_) and number >= power(width - 1) { number -= power(width) }
+
+  limit = power(bit_size(expected, wanted))
+  match wanted {
+    :signed(_) => if -limit <= 2 * number < limit { :signed(Int(number)) } else { :cannot_fit }
+    :unsigned(_) => if 0 <= number < limit { :unsigned(u64(number)) } else { :cannot_fit }
+    :float32 | :float64 => {
+      x = if width == 32 { F64(F32.from_bits(u32(number))) } else { F64.from_bits(u64(number)) }
+      if wanted is :float64 or x.is_nan() or F64(F32(x)) == x { :float(x) } else { :cannot_fit }
+    }
+    else => if number < limit { :pointer(u64(number)) } else { :cannot_fit }
+  }
+}
+
+fn number_at(memory: Memory, first_bit: i128, width: Int) -> i128? {
+  var number = i128(0)
+  for bit in reverse 0..width {
+    at = (first_bit + bit) / 8 - memory.base
+    if at < 0 or at >= memory.bytes.size { return none }
+    number = 2 * number + ((memory.bytes[Int(at)] >> Int((first_bit + bit) % 8)) & 1)
+  }
+
+  number
+}
+
+fn power(exponent: Int) -> i128 { i128(1) << exponent }
