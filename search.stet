@@ -48,7 +48,7 @@ pub fn Candidates.merge(edit self, other: Candidates) {
 }
 
 pub fn Candidates.after(self, layout: Layout, steps: [Step]) -> Candidates {
-  var current = self
+  var current = copy self
   for step in steps {
     var next = Candidates { saw_wrong_kind: current.saw_wrong_kind }
     for _, places in current.places {
