@@ -1,7 +1,9 @@
 // Flattens bound paths into lists of offsets and loads, and runs those against memory.
 
+import hint
+import ./decoders { Decoder }
 import ./layouts { PointerWidth }
-import ./scalars { Reading, Scalar, decode }
+import ./scalars { Reading, Scalar }
 import ./search { Location }
 
 // The inspected program's memory, which is little-endian. The first byte has the address `base`.
@@ -12,13 +14,26 @@ pub data Target { location: Location, expected: Scalar }
   where location.scalar.kind() == expected.kind()
 
 // Reads one field into readings[slot]. It starts `shift` bits into the byte at `offset`.
-pub data Load {
-  slot: Size,
-  offset: Size,
-  shift: Int where 0 <= it < 8,
-  stored: Scalar,
-  expected: Scalar,
-} where stored.kind() == expected.kind()
+pub type Load {
+  pub readonly slot: Size,
+  pub readonly offset: Size,
+  pub readonly shift: Int where 0 <= it < 8,
+  pub readonly stored: Scalar,
+  fits_in_word: Bool,
+  decoder: Decoder,
+}
+
+fn Load.new(slot: Size, target: Target) -> Load {
+  Location { bit_offset, scalar, .. } = target.location
+  Load {
+    slot,
+    offset: bit_offset / 8,
+    shift: bit_offset % 8,
+    stored: scalar,
+    fits_in_word: bit_offset % 8 + scalar.width() <= 64,
+    decoder: Decoder.new(scalar, target.expected),
+  }
+}
 
 // The fields of one record, which is reached by following the pointer at each offset in turn.
 pub data Group { pointers: List<Size>, loads: List<Load> }
@@ -34,14 +49,8 @@ pub type Binding {
 internal fn flatten(targets: [Target?], pointer_width: PointerWidth) -> Binding {
   var loads = Map<List<Size>, List<Load>>(), absent_slots = List<Size>()
   for slot, target in targets {
-    if target is some(Target { location, expected }) {
-      loads.get_or_insert(location.pointers, []).push(Load {
-        slot,
-        offset: location.bit_offset / 8,
-        shift: location.bit_offset % 8,
-        stored: location.scalar,
-        expected,
-      })
+    if target is some(found) {
+      loads.get_or_insert(found.location.pointers, []).push(Load.new(slot, found))
     } else {
       absent_slots.push(slot)
     }
@@ -61,11 +70,21 @@ pub fn Binding.read(self, memory: Memory, address: u64) -> List<Reading> {
 // Like read, but overwrites a list that the caller keeps from one call to the next.
 pub fn Binding.read_into(self, memory: Memory, address: u64, edit readings: [Reading]) {
   require readings.size == @size
+  claim never allocates
 
   for slot in @absent_slots { readings[slot] = :absent }
   for group in @groups {
     match memory.follow(address, group.pointers, @pointer_width) {
-      :record(start) => for load in group.loads { readings[load.slot] = load.read(memory, start) }
+      :record(record) => {
+        bytes = memory.bytes_from(record)
+        for load in group.loads {
+          readings[load.slot] = if load.fits_in_word and bytes.le64(load.offset) is some(word) {
+            load.decoder.decode(word >> load.shift)
+          } else {
+            load.read_carefully(memory, record)
+          }
+        }
+      }
       :stopped(reading) => for load in group.loads { readings[load.slot] = reading }
     }
   }
@@ -73,19 +92,31 @@ pub fn Binding.read_into(self, memory: Memory, address: u64, edit readings: [Rea
 
 type Destination = record(u64) | stopped(Reading)
 
-fn Memory.follow(self, root: u64, pointers: [Size], width: PointerWidth) -> Destination {
+inline fn Memory.follow(self, root: u64, pointers: [Size], width: PointerWidth) -> Destination {
   var address = root
   for offset in pointers {
-    address = @bits_at(address, offset, 0, width) else return :stopped(:unreadable)
+    address = if @bytes_from(address).le64(offset) is some(word) {
+      word & (u64.max_value() >> (64 - width))
+    } else {
+      @bits_at(address, offset, 0, width) else return :stopped(:unreadable)
+    }
+
     if address == 0 { return :stopped(:null_pointer) }
   }
 
   :record(address)
 }
 
-fn Load.read(self, memory: Memory, record: u64) -> Reading {
-  bits = memory.bits_at(record, @offset, @shift, @stored.width()) else return :unreadable
-  decode(bits, @stored, @expected)
+// This is empty if the address is outside the memory.
+inline fn Memory.bytes_from(self, address: u64) -> [u8] {
+  if address < @base or address - @base > u64(@bytes.size) { return @bytes[..0] }
+  @bytes[Int(address - @base)..]
+}
+
+// This is for the few fields that one 64-bit load can't fetch, such as those at the memory's edges.
+fn Load.read_carefully(self, memory: Memory, record: u64) -> Reading {
+  hint.no_inline()
+  @decoder.decode(memory.bits_at(record, @offset, @shift, @stored.width()) else return :unreadable)
 }
 
 // Returns none unless all of the field's bytes are in the memory. An address never wraps around.

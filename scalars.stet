@@ -1,4 +1,4 @@
-// Turns a field's stored bits into the value that a probe expects, without ever changing it.
+// The values that a probe can read, and the types that store them.
 
 import ./layouts { PointerWidth, Type, Width }
 
@@ -68,31 +68,4 @@ internal fn Scalar.lowest(self) -> i128 {
 
 internal fn Scalar.highest(self) -> i128 {
   (i128(1) << if self is :signed(width) { width - 1 } else { @width() }) - 1
-}
-
-// The field is in the low bits, and those above it are ignored.
-pub fn decode(bits: u64, stored: Scalar, expected: Scalar) -> Reading {
-  require stored.kind() == expected.kind()
-
-  match expected {
-    :signed(_) => :signed(Int(fitted(bits, stored, expected) else return :cannot_fit))
-    :unsigned(_) => :unsigned(u64(fitted(bits, stored, expected) else return :cannot_fit))
-    :pointer(_) => :pointer(u64(fitted(bits, stored, expected) else return :cannot_fit))
-    :float64 => :float(float_value(bits, stored))
-    :float32 => {
-      value = float_value(bits, stored)
-      if value.is_nan() or F64(F32(value)) == value { :float(value) } else { :cannot_fit }
-    }
-  }
-}
-
-fn fitted(bits: u64, stored: Scalar, expected: Scalar) -> i128? {
-  modulus = i128(1) << stored.width()
-  unsigned = i128(bits) & (modulus - 1)
-  value = if unsigned > stored.highest() { unsigned - modulus } else { unsigned }
-  if expected.lowest() <= value <= expected.highest() { value } else { none }
-}
-
-fn float_value(bits: u64, stored: Scalar) -> F64 {
-  if stored is :float32 { F64(F32.from_bits(u32.wrap(bits))) } else { F64.from_bits(bits) }
 }

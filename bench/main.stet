@@ -72,7 +72,10 @@ fn main() {
   indexed = Clock.monotonic()
   binding = probe.bind(running)
   bound = Clock.monotonic()
-  Console.print("checking {record_count} records: {indexed - start}")
+
+  // These use the description again, so that freeing it isn't counted in the times.
+  Console.print("the running version has {running.pointer_width}-bit pointers")
+  Console.print("checking {records.size} records: {indexed - start}")
   Console.print("binding {field_count} paths: {bound - indexed}")
   time_reads(binding, 1000)
   time_reads(binding, 1_000_000)

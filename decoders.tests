@@ -1,5 +1,9 @@
 const ones: u64 = 0xffff_ffff_ffff_ffff
 
+fn decode(bits: u64, stored: Scalar, expected: Scalar) -> Reading {
+  Decoder(stored, expected).decode(bits)
+}
+
 test decode {
   0xff, :signed(8), :signed(64)                   => :signed(-1)
   0xff, :unsigned(8), :signed(64)                 => :signed(255)
@@ -21,16 +25,16 @@ test decode {
   0x1_0000_0000, :pointer(64), :pointer(32)       => :cannot_fit
 }
 
-fn narrowed(value: F64) -> Reading { decode(value.bits(), :float64, :float32) }
+fn as_float32(value: F64) -> Reading { decode(value.bits(), :float64, :float32) }
 
 test "a float is narrowed only if nothing is lost" {
-  for value in [0.5, 16_777_216.0, F64.infinity()] { expect narrowed(value) == :float(value) }
-  for value in [0.1, 16_777_217.0, 1e300, 1e-300] { expect narrowed(value) == :cannot_fit }
+  for value in [0.5, 16_777_216.0, F64.infinity()] { expect as_float32(value) == :float(value) }
+  for value in [0.1, 16_777_217.0, 1e300, 1e-300] { expect as_float32(value) == :cannot_fit }
 }
 
 test "a NaN and a negative zero survive narrowing" {
-  expect narrowed(0.0 / 0.0) is :float(nan) and nan.is_nan()
-  expect narrowed(-0.0) is :float(zero) and zero.bits() == u64(1) << 63
+  expect as_float32(0.0 / 0.0) is :float(nan) and nan.is_nan()
+  expect as_float32(-0.0) is :float(zero) and zero.bits() == u64(1) << 63
 }
 
 test "a 32-bit float fits either width, however it's stored" (x: F32) {
@@ -38,4 +42,33 @@ test "a 32-bit float fits either width, however it's stored" (x: F32) {
   (bits, stored) = each((u64(x.bits()), Scalar.float32), (F64(x).bits(), Scalar.float64))
   :float(value) = decode(bits, stored, expected) else panic("it didn't fit")
   expect if x.is_nan() { value.is_nan() } else { value.bits() == F64(x).bits() }
+}
+
+fn plain_decode(bits: u64, stored: Scalar, expected: Scalar) -> Reading {
+  (low, high) = plain_range(stored)
+  unsigned = i128(bits) % (high - low + 1)
+  value = if unsigned > high { unsigned - (high - low + 1) } else { unsigned }
+  (lowest, highest) = plain_range(expected)
+  if value < lowest or value > highest { return :cannot_fit }
+  if expected is :signed(_) { :signed(Int(value)) } else { :unsigned(u64(value)) }
+}
+
+fn plain_range(scalar: Scalar) -> (i128, i128) {
+  count = i128(1) << scalar.width()
+  if scalar is :signed(_) { (-count / 2, count / 2 - 1) } else { (0, count - 1) }
+}
+
+test "every pair of integer types agrees with a plain version, at the ends of their ranges" {
+  var integers = List<Scalar>()
+  for width in 1..=64 { integers.append([:signed(width), :unsigned(width)]) }
+  for stored in integers {
+    for expected in integers {
+      (low, high) = plain_range(stored)
+      (lowest, highest) = plain_range(expected)
+      for value in [-1, 0, low, high, lowest - 1, lowest, highest, highest + 1] {
+        bits = u64.wrap(value)
+        expect decode(bits, stored, expected) == plain_decode(bits, stored, expected)
+      }
+    }
+  }
 }
