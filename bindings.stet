@@ -44,6 +44,9 @@ pub type Binding {
   pub readonly absent_slots: List<Size>,
   pointer_width: PointerWidth,
 }
+  where (every slot in absent_slots { slot < size }) and every group in groups {
+    every load in group.loads { load.slot < size }
+  }
 
 // There's a target for each path, which is none if its field is absent.
 internal fn flatten(targets: [Target?], pointer_width: PointerWidth) -> Binding {
@@ -71,6 +74,8 @@ pub fn Binding.read(self, memory: Memory, address: u64) -> List<Reading> {
 pub fn Binding.read_into(self, memory: Memory, address: u64, edit readings: [Reading]) {
   require readings.size == @size
   claim never allocates
+  claim never panics
+  claim terminates
 
   for slot in @absent_slots { readings[slot] = :absent }
   for group in @groups {

@@ -36,7 +36,7 @@ table form_of(stored: Scalar, expected: Scalar) -> Form {
 
 // The field is in the low bits, and those above it are ignored.
 internal inline fn Decoder.decode(self, bits: u64) -> Reading {
-  value = ((bits & @mask) ^ @sign_bit) -% @sign_bit  // This extends the sign, if there is one.
+  value = extended(bits, @mask, @sign_bit)
   if value -% @lowest > @span { return :cannot_fit }
   match @form {
     :signed => :signed(Int.wrap(value))
@@ -48,6 +48,65 @@ internal inline fn Decoder.decode(self, bits: u64) -> Reading {
   }
 }
 
+// Cuts a field out of its word, and extends its sign if it has a sign bit.
+inline fn extended(bits: u64, mask: u64, sign_bit: u64) -> u64 {
+  ((bits & mask) ^ sign_bit) -% sign_bit
+}
+
 fn narrowed(value: F64) -> Reading {
   if value.is_nan() or F64(F32(value)) == value { :float(value) } else { :cannot_fit }
+}
+
+// The number that a field's bits stand for, in two's complement.
+spec fn stored_value(bits: u64, stored: Scalar) -> Int {
+  count = 1 << stored.width()
+  unsigned = bits % count
+  if stored is :signed(_) and 2 * unsigned >= count { unsigned - count } else { unsigned }
+}
+
+spec fn can_hold(type: Scalar, value: Int) -> Bool {
+  count = 1 << type.width()
+  if type is :signed(_) { -count <= 2 * value < count } else { 0 <= value < count }
+}
+
+// An integer or a pointer reads as exactly what's stored, unless the expected type can't hold that.
+pub proof fn integers_are_exact(bits: u64, stored: Scalar, expected: Scalar) {
+  require stored.kind() == expected.kind(), expected.kind() is not :float
+
+  spec value = stored_value(bits, stored)
+  spec reading = Decoder.new(stored, expected).decode(bits)
+  claim (reading is :cannot_fit) == not can_hold(expected, value)
+  claim if can_hold(expected, value) {
+    match expected {
+      :signed(_) => reading is :signed(n) and n == value
+      :unsigned(_) => reading is :unsigned(n) and n == value
+      else => reading is :pointer(n) and n == value
+    }
+  }
+
+  spec decoder = Decoder.new(stored, expected)
+  spec word = extended(bits, decoder.mask, decoder.sign_bit)
+  extension_is_exact(bits, stored)
+  range_is_exact(stored)
+  range_is_exact(expected)
+  prove word == if value < 0 { value + (1 << 64) } else { value }
+  prove stored.lowest() <= value <= stored.highest()
+  prove can_hold(expected, value) == (expected.lowest() <= value <= expected.highest())
+  prove (word -% decoder.lowest <= decoder.span) == can_hold(expected, value)
+}
+
+proof fn range_is_exact(type: Scalar) {
+  claim if type is :signed(_) {
+    2 * type.lowest() == -(1 << type.width()) and type.highest() == -type.lowest() - 1
+  } else {
+    type.lowest() == 0 and type.highest() == (1 << type.width()) - 1
+  }
+
+  claim 1 << type.width() <= 1 << 64
+}
+
+proof fn extension_is_exact(bits: u64, stored: Scalar) {
+  spec value = stored_value(bits, stored)
+  spec word = extended(bits, u64.max_value() >> (64 - stored.width()), u64(-stored.lowest()))
+  claim word == if value < 0 { value + (1 << 64) } else { value } by { cases stored.width() }
 }
