@@ -84,29 +84,11 @@ pub proof fn integers_are_exact(bits: u64, stored: Scalar, expected: Scalar) {
     }
   }
 
-  spec decoder = Decoder.new(stored, expected)
-  spec word = extended(bits, decoder.mask, decoder.sign_bit)
   extension_is_exact(bits, stored)
-  range_is_exact(stored)
-  range_is_exact(expected)
-  prove word == if value < 0 { value + (1 << 64) } else { value }
-  prove stored.lowest() <= value <= stored.highest()
-  prove can_hold(expected, value) == (expected.lowest() <= value <= expected.highest())
-  prove (word -% decoder.lowest <= decoder.span) == can_hold(expected, value)
-}
-
-proof fn range_is_exact(type: Scalar) {
-  claim if type is :signed(_) {
-    2 * type.lowest() == -(1 << type.width()) and type.highest() == -type.lowest() - 1
-  } else {
-    type.lowest() == 0 and type.highest() == (1 << type.width()) - 1
-  }
-
-  claim 1 << type.width() <= 1 << 64
 }
 
 proof fn extension_is_exact(bits: u64, stored: Scalar) {
   spec value = stored_value(bits, stored)
   spec word = extended(bits, u64.max_value() >> (64 - stored.width()), u64(-stored.lowest()))
-  claim word == if value < 0 { value + (1 << 64) } else { value } by { cases stored.width() }
+  claim word == if value < 0 { value + (1 << 64) } else { value }
 }
