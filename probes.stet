@@ -30,6 +30,12 @@ pub type BadSyntax = paths.BadSyntax
 // `parent->times[1].nanos`.
 pub type Request = required(Text) | optional(Text)
 
+pub fn Request.path(self) -> Str {
+  match self {
+    :required(path) | :optional(path) => path
+  }
+}
+
 // Another name that the running version may use. It's a candidate alongside the original name, and
 // neither is preferred.
 pub type Alias =
