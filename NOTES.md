@@ -13,3 +13,17 @@
 5. A number is exactly what the program stored, or else I'm told that it cannot fit. One that fits is never refused.
 6. Nothing in the inspected memory can crash the probe, and a bad pointer only spoils the fields behind it.
 7. Reading looks up no names and allocates nothing.
+
+## Other rules
+- The kinds are integer, float, pointer, array and record. Sign and width aren't part of a kind, and nor is what a pointer points to. A record that became a pointer has changed kind, and needs an alias.
+- Ambiguity is judged on the whole path. A name that's repeated is fine if the rest of the path matches under only one, or leads to the same place under both.
+- A field has no priority over one in an anonymous record, and a name has none over its alias.
+- A named nested record is only searched if a path or an alias names it.
+- An alias is matched against the path as it was written, so aliases don't apply to each other.
+- Only the root record is found by its name. If the running version has none of the root's names, every path is missing. If it has two, the binding is refused.
+- An index past the end of the running version's array is a missing field. A flexible array has to be described with the length that may be read.
+- A path or an alias that isn't in the expected types is a mistake in the probe, even if it's optional.
+- The binding is refused for the first path, in the probe's order, that can't be bound.
+- A 64-bit float fits in 32 bits only if nothing is rounded. Infinities and NaNs fit, though a NaN's payload isn't kept.
+- A stored pointer of 0 is null, but the caller may read a root record at address 0.
+- A field is readable if its own bytes are in the memory, even if the rest of its record isn't. Addresses never wrap around.
