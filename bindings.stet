@@ -1,6 +1,5 @@
 // Flattens bound paths into lists of offsets and loads, and runs those against memory.
 
-import hint
 import ./decoders { Decoder }
 import ./layouts { PointerWidth }
 import ./scalars { Reading, Scalar }
@@ -120,7 +119,6 @@ inline fn Memory.bytes_from(self, address: u64) -> [u8] {
 
 // This is for the few fields that one 64-bit load can't fetch, such as those at the memory's edges.
 fn Load.read_carefully(self, memory: Memory, record: u64) -> Reading {
-  hint.no_inline()
   @decoder.decode(memory.bits_at(record, @offset, @shift, @stored.width()) else return :unreadable)
 }
 
