@@ -1,51 +1,23 @@
 // Flattens bound paths into lists of offsets and loads, and runs those against memory.
 
-import ./decoders { Decoder }
+import hint
+
 import ./layouts { PointerWidth }
-import ./scalars { Reading, Scalar }
-import ./search { Location }
-
-// The inspected program's memory, which is little-endian. The first byte has the address `base`.
-pub data Memory { base: u64, bytes: [u8] }
-
-// Where a path was found, and the type that the probe expects there.
-pub data Target { location: Location, expected: Scalar }
-  where location.scalar.kind() == expected.kind()
-
-// Reads one field into readings[slot]. It starts `shift` bits into the byte at `offset`.
-pub type Load {
-  pub readonly slot: Size,
-  pub readonly offset: Size,
-  pub readonly shift: Int where 0 <= it < 8,
-  pub readonly stored: Scalar,
-  fits_in_word: Bool,
-  decoder: Decoder,
-}
-
-fn Load.new(slot: Size, target: Target) -> Load {
-  Location { bit_offset, scalar, .. } = target.location
-  Load {
-    slot,
-    offset: bit_offset / 8,
-    shift: bit_offset % 8,
-    stored: scalar,
-    fits_in_word: bit_offset % 8 + scalar.width() <= 64,
-    decoder: Decoder.new(scalar, target.expected),
-  }
-}
-
-// The fields of one record, which is reached by following the pointer at each offset in turn.
-pub data Group { pointers: List<Size>, loads: List<Load> }
+import ./loads { Group, Load, Target }
+import ./memories { Memory }
+import ./plans { Hop, Plan }
+import ./scalars { Reading }
 
 pub type Binding {
   pub readonly size: Size,  // The number of paths, each of which gets a reading.
   pub readonly groups: List<Group>,
   pub readonly absent_slots: List<Size>,
   pointer_width: PointerWidth,
+  plan: Plan,
 }
-  where (every slot in absent_slots { slot < size }) and every group in groups {
-    every load in group.loads { load.slot < size }
-  }
+  where (every slot in absent_slots { slot < size })
+    and plan.root.fits(size)
+    and every level in plan.deeper { level.fits(size) }
 
 // There's a target for each path, which is none if its field is absent.
 internal fn flatten(targets: [Target?], pointer_width: PointerWidth) -> Binding {
@@ -58,8 +30,12 @@ internal fn flatten(targets: [Target?], pointer_width: PointerWidth) -> Binding 
     }
   }
 
-  groups = loads.map((pointers, loads_there) => Group { pointers, loads: loads_there })
-  Binding { size: targets.size, groups, absent_slots, pointer_width }
+  groups =
+    loads.into_list().map(((pointers, loads_there)) => Group { pointers, loads: loads_there })
+  plan = Plan.new(groups)
+
+  // allow(slow-guard): the slots are checked once here, so that reading never has to check them.
+  Binding { size: targets.size, groups, absent_slots, pointer_width, plan }
 }
 
 // Reads the root record at an address, and returns a reading for each path, in the probe's order.
@@ -70,70 +46,77 @@ pub fn Binding.read(self, memory: Memory, address: u64) -> List<Reading> {
 }
 
 // Like read, but overwrites a list that the caller keeps from one call to the next.
-pub fn Binding.read_into(self, memory: Memory, address: u64, edit readings: [Reading]) {
+pub simd fn Binding.read_into(self, memory: Memory, address: u64, edit readings: [Reading]) {
   require readings.size == @size
   claim never allocates
-  claim never panics
+  tested claim never panics
   claim terminates
 
+  for line in @plan.root_lines { memory.prefetch(address, line) }
   for slot in @absent_slots { readings[slot] = :absent }
-  for group in @groups {
-    match memory.follow(address, group.pointers, @pointer_width) {
-      :record(record) => {
-        bytes = memory.bytes_from(record)
-        for load in group.loads {
-          readings[load.slot] = if load.fits_in_word and bytes.le64(load.offset) is some(word) {
-            load.decoder.decode(word >> load.shift)
-          } else {
-            load.read_carefully(memory, record)
-          }
-        }
+
+  root = memory.bytes_from(address)
+  for hop in @plan.root.hops {
+    readings[hop.to] = follow(hop, memory, address, root.le64(hop.offset), @pointer_width)
+  }
+
+  for visit in @plan.root.visits {
+    read_loads(visit.group.loads, memory, address, edit readings)
+  }
+
+  // A cursor that isn't a pointer says why its record can't be reached, and that's passed on.
+  for level in @plan.deeper {
+    for hop in level.hops {
+      cursor = readings[hop.from]
+      readings[hop.to] = if cursor is :pointer(record) {
+        follow(hop, memory, record, memory.word_at(record, hop.offset), @pointer_width)
+      } else {
+        cursor
       }
-      :stopped(reading) => for load in group.loads { readings[load.slot] = reading }
+    }
+
+    for visit in level.visits {
+      cursor = readings[visit.from]
+      if cursor is :pointer(record) {
+        read_loads(visit.group.loads, memory, record, edit readings)
+      } else {
+        for load in visit.group.loads { readings[load.slot] = cursor }
+      }
     }
   }
 }
 
-type Destination = record(u64) | stopped(Reading)
+// The word is the one at the pointer's offset, if the memory has it.
+inline fn follow(
+  hop: Hop,
+  memory: Memory,
+  record: u64,
+  word: u64?,
+  width: PointerWidth,
+) -> Reading {
+  address = if word is some(bits) {
+    bits & (u64.max_value() >> (64 - width))
+  } else {
+    hint.cold_path()
+    memory.bits_at(record, hop.offset, 0, width) else return :unreadable
+  }
 
-inline fn Memory.follow(self, root: u64, pointers: [Size], width: PointerWidth) -> Destination {
-  var address = root
-  for offset in pointers {
-    address = if @bytes_from(address).le64(offset) is some(word) {
-      word & (u64.max_value() >> (64 - width))
+  memory.prefetch(address, hop.first_line)
+  if not hop.other_lines.is_empty() {  // This is quicker than the loop's own test.
+    for line in hop.other_lines { memory.prefetch(address, line) }
+  }
+
+  if address == 0 { :null_pointer } else { :pointer(address) }
+}
+
+inline fn read_loads(loads: [Load], memory: Memory, record: u64, edit readings: [Reading]) {
+  bytes = memory.bytes_from(record)
+  for load in loads {
+    readings[load.slot] = if bytes.le64(load.word.offset) is some(word) {
+      load.decoder.decode(word >> load.word.shift)
     } else {
-      @bits_at(address, offset, 0, width) else return :stopped(:unreadable)
+      hint.cold_path()
+      load.read_carefully(memory, record)
     }
-
-    if address == 0 { return :stopped(:null_pointer) }
   }
-
-  :record(address)
-}
-
-// This is empty if the address is outside the memory.
-inline fn Memory.bytes_from(self, address: u64) -> [u8] {
-  if address < @base or address - @base > u64(@bytes.size) { return @bytes[..0] }
-  @bytes[Int(address - @base)..]
-}
-
-// This is for the few fields that one 64-bit load can't fetch, such as those at the memory's edges.
-fn Load.read_carefully(self, memory: Memory, record: u64) -> Reading {
-  @decoder.decode(memory.bits_at(record, @offset, @shift, @stored.width()) else return :unreadable)
-}
-
-// Returns none unless all of the field's bytes are in the memory. An address never wraps around.
-fn Memory.bits_at(self, record: u64, offset: Size, shift: Int, width: Int) -> u64? {
-  require 0 <= shift < 8, 1 <= width <= 64
-
-  start = i128(record) + offset - @base
-  end = start + (shift + width + 7) / 8
-  if start < 0 or end > @bytes.size { return none }
-
-  field = @bytes[Int(start)..Int(end)]
-  var bits = field.first_items(8).load_le64_padded() >> shift
-
-  // A wide bit field that doesn't start on a byte can reach into a ninth.
-  if field.size == 9 { bits |= u64(field[8]) <<% (64 - shift) }
-  bits & (u64.max_value() >> (64 - width))
 }

@@ -1,3 +1,9 @@
+import random { Rng }
+
+import ./decoders { Decoder }
+import ./scalars { Kind, Scalar }
+import ./search { Location }
+
 fn target(take pointers: List<Size>, bit_offset: Int, scalar: Scalar) -> Target? {
   Target { location: Location { pointers, bit_offset, scalar }, expected: scalar }
 }
@@ -53,4 +59,89 @@ test "nothing is left over from an earlier read" {
   var readings = List.filled(3, Reading.signed(99))
   binding.read_into(Memory { base: 0, bytes: [] }, 0, edit readings)
   expect readings == [:absent, :unreadable, :unreadable]
+}
+
+// The plain way to read: each path by itself, straight from where it was found. Floats are given by
+// their bits, since a NaN isn't equal to itself.
+fn plain_read(case: Case, root: u64) -> List<(Reading, u64)> {
+  exactly(case.targets.map(target => {
+    Target { location, expected } = target else return :absent
+    memory = case.memory()
+    var record = root
+    for offset in location.pointers {
+      record = memory.bits_at(record, offset, 0, case.pointer_width) else return :unreadable
+      if record == 0 { return :null_pointer }
+    }
+
+    (offset, shift) = (location.bit_offset / 8, location.bit_offset % 8)
+    bits = memory.bits_at(record, offset, shift, location.scalar.width()) else return :unreadable
+    Decoder(location.scalar, expected).decode(bits)
+  }))
+}
+
+fn exactly(readings: [Reading]) -> List<(Reading, u64)> {
+  readings.map(reading => if reading is :float(x) {
+    (Reading.float(0.0), x.bits())
+  } else {
+    (reading, u64(0))
+  })
+}
+
+data Case { targets: List<Target?>, pointer_width: PointerWidth, base: u64, bytes: List<u8> }
+
+fn Case.memory(self) -> Memory { Memory { base: @base, bytes: @bytes } }
+
+// Most are in the memory or near it, counting those that would only be if addresses wrapped around.
+fn any_address(edit rng: Rng, base: u64) -> u64 {
+  match rng.below(16) {
+    0 => 0
+    1 => rng.next()
+    2 => u64.wrap(-rng.below(20))
+    3 | 4 => base +% u64.wrap(rng.below(300) - 20)
+    else => base +% 8 * u64(rng.below(32))
+  }
+}
+
+fn any_scalar(edit rng: Rng, kind: Kind) -> Scalar {
+  match kind {
+    :integer => {
+      width = if rng.chance(0.3) { 64 } else { 1 + rng.below(64) }
+      if rng.chance(0.5) { :signed(width) } else { :unsigned(width) }
+    }
+    :float => if rng.chance(0.5) { :float32 } else { :float64 }
+    :pointer => :pointer(if rng.chance(0.5) { 32 } else { 64 })
+  }
+}
+
+// There are few offsets to choose from, so paths often share their first pointers.
+fn any_target(edit rng: Rng) -> Target? {
+  if rng.chance(0.1) { return none }
+  pointers: List<Size> = List.filled_by(rng.below(5), _ => [0, 8, 8, 16, 132][rng.below(5)])
+  kind = [Kind.integer, :integer, :float, :pointer][rng.below(4)]
+  bit_offset = if rng.chance(0.5) { 8 * rng.below(160) } else { rng.below(200) }
+  location = Location { pointers, bit_offset, scalar: any_scalar(edit rng, kind) }
+  Target { location, expected: any_scalar(edit rng, kind) }
+}
+
+// The memory may start at address 0, end at the last address, or go on past it.
+fn any_case(edit rng: Rng) -> Case {
+  top = u64.max_value()
+  base = [0, 0, 1, 0x1000, 0x1000, 1 << 32, top - 255, top - 127, top][rng.below(9)]
+  var bytes = List<u8>()
+  for _ in 0..32 { bytes.put_le64(any_address(edit rng, base)) }
+  if rng.chance(0.2) { bytes.truncate([0, 1, 7, 8, 9, 253][rng.below(6)]) }
+  targets = List.filled_by(rng.below(20), _ => any_target(edit rng))
+  Case { targets, pointer_width: if rng.chance(0.3) { 32 } else { 64 }, base, bytes }
+}
+
+test "a plan reads what the plain version does" (seed: u64) {
+  var rng = random.new(seed)
+  case = any_case(edit rng)
+  binding = flatten(case.targets, case.pointer_width)
+  var readings = List.filled(binding.size, Reading.pointer(case.base))
+  for _ in 0..20 {
+    root = any_address(edit rng, case.base)
+    binding.read_into(case.memory(), root, edit readings)
+    expect exactly(readings) == plain_read(case, root)
+  }
 }

@@ -38,13 +38,22 @@ table form_of(stored: Scalar, expected: Scalar) -> Form {
 internal inline fn Decoder.decode(self, bits: u64) -> Reading {
   value = extended(bits, @mask, @sign_bit)
   if value -% @lowest > @span { return :cannot_fit }
+
+  // These three need no branch to tell apart, which a match would take.
+  if @form is (:signed | :unsigned | :pointer) {
+    return if @form is :signed {
+      :signed(Int.wrap(value))
+    } else if @form is :unsigned {
+      :unsigned(value)
+    } else {
+      :pointer(value)
+    }
+  }
+
   match @form {
-    :signed => :signed(Int.wrap(value))
-    :unsigned => :unsigned(value)
-    :pointer => :pointer(value)
-    :float32 => :float(F64(F32.from_bits(u32.wrap(bits))))
-    :float64 => :float(F64.from_bits(bits))
-    :narrowed_float => narrowed(F64.from_bits(bits))
+    :float32 => :float(F64(F32.from_bits(u32.wrap(value))))
+    :float64 => :float(F64.from_bits(value))
+    else => narrowed(F64.from_bits(value))
   }
 }
 

@@ -2,8 +2,10 @@
 
 pub module
 
-import ./bindings { Target }
+import ./bindings
 import ./layouts
+import ./loads { Target }
+import ./memories
 import ./paths { Step }
 import ./scalars { scalar_of }
 import ./search { Candidates, Outcome }
@@ -18,10 +20,10 @@ pub type BadLayout = layouts.BadLayout
 pub type Flaw = layouts.Flaw
 
 pub type Binding = bindings.Binding
-pub type Memory = bindings.Memory
+pub type Memory = memories.Memory
 pub type Reading = scalars.Reading
-pub type Group = bindings.Group
-pub type Load = bindings.Load
+pub type Group = loads.Group
+pub type Load = loads.Load
 pub type Scalar = scalars.Scalar
 pub type Location = search.Location
 pub type BadSyntax = paths.BadSyntax
