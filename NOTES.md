@@ -12,7 +12,7 @@
 4. A field of another kind is never read as if it were the expected one.
 5. A number is exactly what the program stored, or else I'm told that it cannot fit. One that fits is never refused.
 6. Nothing in the inspected memory can crash the probe, and a bad pointer only spoils the fields behind it.
-7. Reading looks up no names and allocates nothing.
+7. Reading looks up no names and allocates nothing, apart from a place for the readings if the caller doesn't give one. Reading many records reuses that place, and allocates nothing for each record.
 
 ## Other rules
 - The kinds are integer, float, pointer, array and record. Sign and width aren't part of a kind, and nor is what a pointer points to. A record that became a pointer has changed kind, and needs an alias.

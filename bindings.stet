@@ -2,6 +2,7 @@
 
 import hint
 
+import ./blocks { Block, block_size }
 import ./layouts { PointerWidth }
 import ./loads { Group, Load, Target }
 import ./memories { Memory }
@@ -52,7 +53,7 @@ pub simd fn Binding.read_into(self, memory: Memory, address: u64, edit readings:
   tested claim never panics
   claim terminates
 
-  for line in @plan.root_lines { memory.prefetch(address, line) }
+  @prefetch_root(memory, address)
   for slot in @absent_slots { readings[slot] = :absent }
 
   root = memory.bytes_from(address)
@@ -84,6 +85,40 @@ pub simd fn Binding.read_into(self, memory: Memory, address: u64, edit readings:
       }
     }
   }
+}
+
+// Reads many root records, which is faster than reading them one by one. It calls `use` for each
+// address in turn, with its position in the list and its readings.
+pub fn Binding.read_each<E>(
+  self,
+  memory: Memory,
+  addresses: [u64],
+  use: fn(Size, [Reading]) fails E,
+) fails E {
+  in_blocks = addresses.size - addresses.size % block_size
+  if in_blocks > 0 {
+    var block = Block.new(@size)
+    for address in addresses[..block_size] { @prefetch_root(memory, address) }
+    for start in 0..in_blocks by block_size {
+      block.read(@plan, @pointer_width, memory, addresses[start..start + block_size])
+
+      // The next block's records come into the cache while the caller works.
+      for lane in 0..block_size {
+        if addresses.get(start + block_size + lane) is some(next) { @prefetch_root(memory, next) }
+        use(start + lane, block.readings_of(lane))
+      }
+    }
+  }
+
+  var readings = List.filled(@size, Reading.absent)
+  for at in in_blocks..addresses.size {
+    @read_into(memory, addresses[at], edit readings)
+    use(at, readings)
+  }
+}
+
+inline fn Binding.prefetch_root(self, memory: Memory, address: u64) {
+  for line in @plan.root_lines { memory.prefetch(address, line) }
 }
 
 // The word is the one at the pointer's offset, if the memory has it.

@@ -145,3 +145,55 @@ test "a plan reads what the plain version does" (seed: u64) {
     expect exactly(readings) == plain_read(case, root)
   }
 }
+
+// There are up to three blocks, and some left over.
+fn any_roots(edit rng: Rng, base: u64) -> List<u64> {
+  List.filled_by(rng.below(4 * block_size), _ => any_address(edit rng, base))
+}
+
+test "read_each gives each record the plain version's readings, in order" (seed: u64) {
+  var rng = random.new(seed), count = 0
+  case = any_case(edit rng)
+  roots = any_roots(edit rng, case.base)
+  flatten(case.targets, case.pointer_width).read_each(case.memory(), roots, (at, readings) => {
+    expect at == count
+    expect exactly(readings) == plain_read(case, roots[at])
+    count += 1
+  })
+
+  expect count == roots.size
+}
+
+test "in a block, a root at address 0 is read, though a pointer to it is null" {
+  binding = flatten([target([], 64, :unsigned(8)), target([0], 64, :unsigned(8))], 64)
+  bytes = List.filled(8, u8(0)) + List.filled(24, u8(7))
+  binding.read_each(Memory { base: 0, bytes }, List.filled(block_size, u64(0)), (_, readings) => {
+    expect readings == [:unsigned(7), :null_pointer]
+  })
+}
+
+test "read_each has a call for each record, even if there's nothing to read" {
+  targets = List<Target?>.filled(each(0, 2), none)
+  var count = 0
+  flatten(targets, 64)
+    .read_each(Memory { base: 0, bytes: [] }, List.filled(70, u64(1)), (_, readings) => {
+      expect readings == List.filled(targets.size, Reading.absent)
+      count += 1
+    })
+
+  expect count == 70
+}
+
+data Stopped { at: Size }
+
+test "read_each stops when the caller fails" {
+  last = each(5, 69)
+  var count = 0
+  expect flatten([none], 64)
+    .read_each(Memory { base: 0, bytes: [] }, List.filled(70, u64(1)), (at, _) => {
+      count += 1
+      if at == last { fail Stopped { at } }
+    }) fails Stopped { .. }
+
+  expect count == last + 1
+}

@@ -1,6 +1,8 @@
 // Turns a field's stored bits into the value that a probe expects, without ever changing it.
 // Whatever depends only on the types is worked out once, when the probe is bound.
 
+import hint
+
 import ./scalars { Reading, Scalar }
 
 type Form = signed | unsigned | pointer | float32 | float64 | narrowed_float
@@ -37,7 +39,10 @@ table form_of(stored: Scalar, expected: Scalar) -> Form {
 // The field is in the low bits, and those above it are ignored.
 internal inline fn Decoder.decode(self, bits: u64) -> Reading {
   value = extended(bits, @mask, @sign_bit)
-  if value -% @lowest > @span { return :cannot_fit }
+  if value -% @lowest > @span {
+    hint.cold_path()
+    return :cannot_fit
+  }
 
   // These three need no branch to tell apart, which a match would take.
   if @form is (:signed | :unsigned | :pointer) {
@@ -54,6 +59,26 @@ internal inline fn Decoder.decode(self, bits: u64) -> Reading {
     :float32 => :float(F64(F32.from_bits(u32.wrap(value))))
     :float64 => :float(F64.from_bits(value))
     else => narrowed(F64.from_bits(value))
+  }
+}
+
+// Passes on a decoder that gives the same readings. In the common cases some of its fields are
+// constants, so a loop in `use` gets a copy for each, without the work that the case doesn't need.
+internal inline fn Decoder.specialize<T>(self, use: fn(Decoder) -> T) -> T {
+  any = u64.max_value()
+  always_fits = @span == @mask
+  if always_fits and @form is :unsigned {
+    use(Decoder { form: :unsigned, mask: @mask, sign_bit: 0, lowest: 0, span: any })
+  } else if always_fits and @form is :pointer {
+    use(Decoder { form: :pointer, mask: @mask, sign_bit: 0, lowest: 0, span: any })
+  } else if always_fits and @form is :signed {
+    use(Decoder { ..self, form: :signed, lowest: 0, span: any })
+  } else if @form is :unsigned {
+    use(Decoder { ..self, form: :unsigned })
+  } else if @form is :signed {
+    use(Decoder { ..self, form: :signed })
+  } else {
+    use(self)
   }
 }
 
@@ -94,6 +119,14 @@ pub proof fn integers_are_exact(bits: u64, stored: Scalar, expected: Scalar) {
   }
 
   extension_is_exact(bits, stored)
+}
+
+// A specialized decoder does too, since it gives the same readings.
+pub proof fn specializing_changes_nothing(bits: u64, stored: Scalar, expected: Scalar) {
+  require stored.kind() == expected.kind()
+
+  spec decoder = Decoder.new(stored, expected)
+  tested claim identical(decoder.specialize(special => special.decode(bits)), decoder.decode(bits))
 }
 
 proof fn extension_is_exact(bits: u64, stored: Scalar) {

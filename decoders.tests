@@ -67,7 +67,9 @@ test "every pair of integer types agrees with a plain version, at the ends of th
       (lowest, highest) = plain_range(expected)
       for value in [-1, 0, low, high, lowest - 1, lowest, highest, highest + 1] {
         bits = u64.wrap(value)
-        expect decode(bits, stored, expected) == plain_decode(bits, stored, expected)
+        reading = plain_decode(bits, stored, expected)
+        expect decode(bits, stored, expected) == reading
+        expect Decoder(stored, expected).specialize(special => special.decode(bits)) == reading
       }
     }
   }

@@ -18,7 +18,7 @@ pub data Visit { from: Size, group: Group }
 // The steps in the records that are a certain number of pointers from the root. Hops go first.
 pub data Level { hops: List<Hop> = [], visits: List<Visit> = [] }
 
-pub data Plan { root_lines: List<Size>, root: Level, deeper: List<Level> }
+pub data Plan { root_lines: List<Size>, root_cursor: Size, root: Level, deeper: List<Level> }
 
 // Whether every step keeps to the first `size` slots.
 pub fn Level.fits(self, size: Size) -> Bool {
@@ -62,7 +62,7 @@ pub fn Plan.new(groups: [Group]) -> Plan {
   root = levels.remove(0)
   pointer_lines = Set.of(root.hops.map(hop => hop.offset / line_size))
   root_lines = lines_of(nodes[0].offsets).sorted_by(line => not pointer_lines.has(line / line_size))
-  Plan { root_lines, root, deeper: levels }
+  Plan { root_lines, root_cursor: cursors[0], root, deeper: levels }
 }
 
 // The first node is the root.

@@ -33,11 +33,19 @@ fn Totals.add(edit self, readings: [Reading]) {
   }
 }
 
-fn read_one_by_one(binding: Binding, memory: Memory, roots: [u64], edit totals: Totals) {
-  var readings = List.filled(binding.size, Reading.absent)
-  for address in roots {
-    binding.read_into(memory, address, edit readings)
-    totals.add(readings)
+// The call that the monitor reads with.
+type Call = read_into | read_each
+
+fn read_roots(binding: Binding, call: Call, memory: Memory, roots: [u64], edit totals: Totals) {
+  match call {
+    :read_into => {
+      var readings = List.filled(binding.size, Reading.absent)
+      for address in roots {
+        binding.read_into(memory, address, edit readings)
+        totals.add(readings)
+      }
+    }
+    :read_each => binding.read_each(memory, roots, (_, readings) => totals.add(readings))
   }
 }
 
@@ -50,9 +58,10 @@ fn write_probes() -> List<Probe> {
   })
 }
 
-// The argument is how many times each probe reads the root records after a rebuild.
+// The arguments are how many times each probe reads the root records after a rebuild, and the call.
 fn main() {
   passes = Env.args().first()?.to_int() else 10
+  call = Call.from_name(Env.args().get(1) else "read_each") else panic("there's no such call")
   all_probes = write_probes()
   var bytes = List.filled(rebuilds.memory_size, u8(0)), totals = Totals {}
   var checking = 0s, binding_time = 0s, reading = 0s, reading_count = 0
@@ -67,7 +76,7 @@ fn main() {
     bindings = all_probes.map(probe => probe.bind(running))
     bound = Clock.monotonic()
     for binding in bindings {
-      for _ in 0..passes { read_one_by_one(binding, memory, roots, edit totals) }
+      for _ in 0..passes { read_roots(binding, call, memory, roots, edit totals) }
     }
 
     reading += Clock.monotonic() - bound

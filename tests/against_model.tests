@@ -154,6 +154,12 @@ fn compare_once(edit rng: Rng) -> List<Text> {
 
   binding = Probe(layout_of(expected), "node", requests, aliases).bind(layout_of(running))
   expect binding.read(memory, root).map(exactly) == readings.map(exactly)
+
+  // There are enough of these to be read in a block.
+  binding.read_each(memory, List.filled(33, root), (_, row) => {
+    expect row.map(exactly) == readings.map(exactly)
+  })
+
   outcomes + readings.map(reading => exactly(reading).0)
 }
 
