@@ -1,6 +1,7 @@
 // Flattens bound paths into lists of offsets and loads, and runs those against memory.
 
 import hint
+import parallel
 
 import ./blocks { Block, block_size }
 import ./layouts { PointerWidth }
@@ -116,6 +117,36 @@ pub fn Binding.read_each<E>(
     use(at, readings)
   }
 }
+
+// Like read_each, but on all cores. The addresses are split into runs, and `add` gathers each run's
+// readings in its own copy of `empty`. Then `join` merges each of those into the ones before it.
+// The runs depend only on the number of addresses, so the result is the same on any machine.
+pub fn Binding.fold<T: Owned + Copy, E>(
+  self,
+  memory: Memory,
+  addresses: [u64],
+  empty: T,
+  add: pure fn(edit T, Size, [Reading]) fails E,
+  join: pure fn(edit T, take T),
+) -> T fails E {
+  run_size = max(addresses.size.ceil_div(max_runs).round_up(block_size), min_run_size)
+  parallel.fold(
+    addresses.size.ceil_div(run_size),
+    max_runs,
+    empty,
+    (edit total, run) => @read_each(
+      memory,
+      addresses.chunk_up_to(run, run_size),
+      (at, readings) => { add(edit total, run * run_size + at, readings) },
+    ),
+    join,
+  )
+}
+
+// There are enough runs to keep the cores busy to the end, and each is worth its buffers and a
+// join.
+const max_runs = 128
+const min_run_size = 8 * block_size
 
 inline fn Binding.prefetch_root(self, memory: Memory, address: u64) {
   for line in @plan.root_lines { memory.prefetch(address, line) }

@@ -197,3 +197,35 @@ test "read_each stops when the caller fails" {
 
   expect count == last + 1
 }
+
+test "fold gives each record's readings once, in order, however many runs there are" {
+  count = each(0, 1, min_run_size, min_run_size + 1, 1000, max_runs * min_run_size + 1)
+  binding = flatten([target([], 0, :unsigned(8))], 64)
+  bytes = List.filled_by(251, at => u8(at))
+  rows = binding.fold(
+    Memory { base: 1, bytes },
+    List.filled_by(count, at => u64(1 + at % 251)),
+    List<(Int, Reading)>(),
+    (edit part, at, readings) => part.push((at, readings[0])),
+    (edit part, take later) => part.append(later),
+  )
+
+  expect rows == List.filled_by(count, at => (at, Reading.unsigned(u64(at % 251))))
+}
+
+fn count_until(binding: Binding, last: Size) -> Int {
+  binding.fold(
+    Memory { base: 0, bytes: [] },
+    List.filled(1000, u64(1)),
+    0,
+    (edit count, at, _) => {
+      if at > last { fail Stopped { at } } else { count += 1 }
+    },
+    (edit count, take later) => { count += later },
+  )
+}
+
+test "fold fails with the first failure in order" {
+  expect count_until(flatten([none], 64), 999) == 1000
+  expect count_until(flatten([none], 64), 300) fails Stopped { at: 301 }
+}

@@ -33,8 +33,18 @@ fn Totals.add(edit self, readings: [Reading]) {
   }
 }
 
+fn Totals.join(edit self, other: Totals) {
+  @integers = @integers +% other.integers
+  @floats = @floats +% other.floats
+  @pointers = @pointers +% other.pointers
+  @absent += other.absent
+  @cannot_fit += other.cannot_fit
+  @null_pointer += other.null_pointer
+  @unreadable += other.unreadable
+}
+
 // The call that the monitor reads with.
-type Call = read_into | read_each
+type Call = read_into | read_each | fold
 
 fn read_roots(binding: Binding, call: Call, memory: Memory, roots: [u64], edit totals: Totals) {
   match call {
@@ -46,6 +56,15 @@ fn read_roots(binding: Binding, call: Call, memory: Memory, roots: [u64], edit t
       }
     }
     :read_each => binding.read_each(memory, roots, (_, readings) => totals.add(readings))
+    :fold => totals.join(
+      binding.fold(
+        memory,
+        roots,
+        Totals {},
+        (edit part, _, readings) => part.add(readings),
+        (edit part, take later) => part.join(later),
+      )
+    )
   }
 }
 
@@ -61,7 +80,7 @@ fn write_probes() -> List<Probe> {
 // The arguments are how many times each probe reads the root records after a rebuild, and the call.
 fn main() {
   passes = Env.args().first()?.to_int() else 10
-  call = Call.from_name(Env.args().get(1) else "read_each") else panic("there's no such call")
+  call = Call.from_name(Env.args().get(1) else "fold") else panic("there's no such call")
   all_probes = write_probes()
   var bytes = List.filled(rebuilds.memory_size, u8(0)), totals = Totals {}
   var checking = 0s, binding_time = 0s, reading = 0s, reading_count = 0
