@@ -1,5 +1,7 @@
 // Describes the records of one version of a program, as its debug information would.
 
+import ./shelves { Shelf }
+
 pub type Width = Int where 1 <= it <= 64  // In bits.
 pub type PointerWidth = Int where it == 32 or it == 64
 
@@ -50,35 +52,37 @@ BadLayout is Shown {
 // A field that can be named from a record, with its offset from the start of that record.
 pub data Field { bit_offset: Int, type: Type }
 
-type IndexedRecord { size: Size, fields: Map<Text, List<Field>> }
+// A description that has been checked, so each field lies inside its record. The record at
+// position n in `sizes` has its fields on shelf n / shelf_size.
+pub type Layout {
+  pub readonly pointer_width: PointerWidth,
+  sizes: Map<Text, Size>,
+  shelves: List<Shelf> = [],
+}
 
-// A description that has been checked, so each field lies inside its record.
-pub type Layout { pub readonly pointer_width: PointerWidth, records: Map<Text, IndexedRecord> }
+const shelf_size = 256
 
 // The records may come in any order.
 pub fn Layout.new(records: [Record], pointer_width: PointerWidth = 64) -> Layout fails BadLayout {
-  var layout = Layout { pointer_width, records: Map() }
+  var layout = Layout { pointer_width, sizes: Map() }
+  layout.sizes.reserve(records.size)
   for record in records {
-    if layout.records.has(record.name) {
+    if layout.sizes.put(record.name, record.size) is not none {
       fail BadLayout { record: record.name, field: none, flaw: :duplicate_record }
     }
-
-    layout.records[record.name] = IndexedRecord { size: record.size, fields: Map() }
   }
 
-  for record in records {
-    fields = layout.index_fields(record)
-    layout.records[record.name] = IndexedRecord { size: record.size, fields }
-  }
-
+  layout.shelves =
+    records.chunks(shelf_size).list().map(some_records => layout.shelve(some_records))
   layout
 }
 
-internal fn Layout.has_record(self, name: Str) -> Bool { @records.has(name) }
+internal fn Layout.has_record(self, name: Str) -> Bool { @sizes.has(name) }
 
 // Returns every field of that name in a record, or in the anonymous records inside it.
-internal fn Layout.fields_named(self, record: Str, name: Str) -> [Field] {
-  @records.get(record)?.fields.get(name) else []
+internal fn Layout.fields_named(self, record: Str, name: Str) -> List<Field> {
+  position = @sizes.position(record) else return []
+  @shelves[position / shelf_size].fields_named(position % shelf_size, name)
 }
 
 // Returns how many bits a field's type, or a part of it, takes up.
@@ -86,45 +90,63 @@ internal fn Layout.bit_size(self, type: Type) -> Int {
   @checked_bit_size(type) catch _ { panic("Layout.new checked every field's type") }
 }
 
-// Lifts the fields of anonymous records, at any depth, into the record that encloses them.
-fn Layout.index_fields(self, record: Record) -> Map<Text, List<Field>> {
-  var fields = Map<Text, List<Field>>()
-  var pending: List<(Int, [Member])> = [(0, record.members[..])]
-  while pending.pop() is some((start, members)) {
-    for member in members {
-      (name, field) = match member {
-        :field(name, offset, type) => (name, Field { bit_offset: 8 * (start + offset), type })
-        :bit_field(name, offset, type) => {
-          if type is not (:signed(_) | :unsigned(_)) {
-            fail BadLayout { record: record.name, field: name, flaw: :bit_field_not_integer }
-          }
+// Checks each field, and lifts those of anonymous records, at any depth, into the record that
+// encloses them.
+fn Layout.shelve(self, records: [Record]) -> Shelf {
+  var shelf = Shelf.new(usual_member_size * records.sum(record => record.members.size))
+  var pending = List<(Int, [Member])>()
+  for record in records {
+    pending.push((0, record.members[..]))
+    while pending.pop() is some((start, members)) {
+      for member in members {
+        match member {
+          :field(name, offset, type) =>
+            @add_field(edit shelf, record, name, 8 * (start + offset), type)
+          :bit_field(name, offset, type) => {
+            if type is not (:signed(_) | :unsigned(_)) {
+              fail BadLayout { record: record.name, field: name, flaw: :bit_field_not_integer }
+            }
 
-          (name, Field { bit_offset: 8 * start + offset, type })
-        }
-        :anonymous(offset, inner) => {
-          if start + offset > record.size {
-            fail BadLayout { record: record.name, field: none, flaw: :outside_record }
+            @add_field(edit shelf, record, name, 8 * start + offset, type)
           }
+          :anonymous(offset, inner) => {
+            if start + offset > record.size {
+              fail BadLayout { record: record.name, field: none, flaw: :outside_record }
+            }
 
-          pending.push((start + offset, inner[..]))
-          continue
+            pending.push((start + offset, inner[..]))
+          }
         }
       }
-
-      @check_field(field, record.size) catch flaw {
-        fail BadLayout { record: record.name, field: name, flaw }
-      }
-
-      fields.get_or_insert(name, []).push(field)
     }
+
+    shelf.close_record()
   }
 
-  fields
+  shelf.shrink_to_fit()
+  shelf
 }
 
+const usual_member_size = 24  // The bytes that a shelf sets aside for each member, as a guess.
+
 // A field that went past the end of its record would be read from whatever comes next in memory.
-fn Layout.check_field(self, field: Field, record_size: Size) {
-  if @checked_bit_size(field.type) > 8 * record_size - field.bit_offset { fail Flaw.outside_record }
+inline fn Layout.add_field(
+  self,
+  edit shelf: Shelf,
+  record: Record,
+  name: Str,
+  bit_offset: Int,
+  type: Type,
+) {
+  bit_size = @checked_bit_size(type) catch flaw {
+    fail BadLayout { record: record.name, field: name, flaw }
+  }
+
+  if bit_size > 8 * record.size - bit_offset {
+    fail BadLayout { record: record.name, field: name, flaw: :outside_record }
+  }
+
+  shelf.add_field(name, bit_offset, type)
 }
 
 fn Layout.checked_bit_size(self, type: Type) -> Int {
@@ -133,12 +155,8 @@ fn Layout.checked_bit_size(self, type: Type) -> Int {
     :float32 => 32
     :float64 => 64
     :opaque_pointer => @pointer_width
-    :pointer(name) => if @records.has(name) {
-      @pointer_width
-    } else {
-      fail Flaw.unknown_record(name)
-    }
-    :record(name) => 8 * (@records.get(name)?.size else fail Flaw.unknown_record(name))
+    :pointer(name) => if @sizes.has(name) { @pointer_width } else { fail Flaw.unknown_record(name) }
+    :record(name) => 8 * (@sizes.get(name) else fail Flaw.unknown_record(name))
     :array(element, count) => {
       stride = @checked_bit_size(element)
       if stride % 8 != 0 { fail Flaw.partial_byte_element }

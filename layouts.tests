@@ -1,3 +1,5 @@
+import random { Rng }
+
 fn layout_of(take members: List<Member>, size: Size = 16) -> Layout {
   Layout.new([Record { name: "task", size, members }])
 }
@@ -81,9 +83,141 @@ test "two records can't share a name" {
   expect complaint([record, record]) == "record task is described twice"
 }
 
-test "any description is either accepted or refused" (members: List<Member>, size: Size) {
-  layout = layout_of(members, size) catch _ { return }
-  for _, fields in (try layout.records.get("task")).fields {
-    expect fields.all(field => field.bit_offset + layout.bit_size(field.type) <= 8 * size)
+// The plain way to check a description, with a Map of the fields in each record.
+fn plain_fields(records: [Record]) -> Map<Text, Map<Text, List<Field>>> {
+  var sizes = Map<Text, Size>()
+  for record in records {
+    if sizes.has(record.name) {
+      fail BadLayout { record: record.name, field: none, flaw: :duplicate_record }
+    }
+
+    sizes[record.name] = record.size
   }
+
+  Map.of(records, record => (record.name, plain_index(sizes, record)))
+}
+
+fn plain_index(sizes: Map<Text, Size>, record: Record) -> Map<Text, List<Field>> {
+  var fields = Map<Text, List<Field>>()
+  var pending: List<(Int, [Member])> = [(0, record.members[..])]
+  while pending.pop() is some((start, members)) {
+    for member in members {
+      (name, field) = match member {
+        :field(name, offset, type) => (name, Field { bit_offset: 8 * (start + offset), type })
+        :bit_field(name, offset, type) => {
+          if type is not (:signed(_) | :unsigned(_)) {
+            fail BadLayout { record: record.name, field: name, flaw: :bit_field_not_integer }
+          }
+
+          (name, Field { bit_offset: 8 * start + offset, type })
+        }
+        :anonymous(offset, inner) => {
+          if start + offset > record.size {
+            fail BadLayout { record: record.name, field: none, flaw: :outside_record }
+          }
+
+          pending.push((start + offset, inner[..]))
+          continue
+        }
+      }
+
+      plain_check(sizes, field, record.size) catch flaw {
+        fail BadLayout { record: record.name, field: name, flaw }
+      }
+
+      fields.get_or_insert(name, []).push(field)
+    }
+  }
+
+  fields
+}
+
+fn plain_check(sizes: Map<Text, Size>, field: Field, record_size: Size) {
+  if plain_bit_size(sizes, field.type) > 8 * record_size - field.bit_offset {
+    fail Flaw.outside_record
+  }
+}
+
+fn plain_bit_size(sizes: Map<Text, Size>, type: Type) -> Int {
+  match type {
+    :signed(width) | :unsigned(width) => width
+    :float32 => 32
+    :float64 | :opaque_pointer => 64
+    :pointer(name) => if sizes.has(name) { 64 } else { fail Flaw.unknown_record(name) }
+    :record(name) => 8 * (sizes.get(name) else fail Flaw.unknown_record(name))
+    :array(element, count) => {
+      stride = plain_bit_size(sizes, element)
+      if stride % 8 != 0 { fail Flaw.partial_byte_element }
+      stride.checked_mul(count) else fail Flaw.outside_record
+    }
+  }
+}
+
+// Both versions find the same first flaw, or else the same fields in the same order.
+fn expect_plain_answers(records: [Record]) {
+  plain = plain_fields(records) catch problem {
+    _ = Layout.new(records) catch actual {
+      expect actual == problem
+      return
+    }
+
+    panic("it should have been refused")
+  }
+
+  layout = Layout.new(records)
+  for record in records {
+    for name in plain[record.name].keys() + names {
+      fields = layout.fields_named(record.name, name)
+      expect fields == (plain[record.name].get(name) else [])
+      expect fields.all(field => field.bit_offset + layout.bit_size(field.type) <= 8 * record.size)
+    }
+  }
+}
+
+test "any description is either accepted or refused" (members: List<Member>, size: Size) {
+  expect_plain_answers([Record { name: "task", size, members }])
+}
+
+const names: List<Text> = ["", "a", "ab", "b", "größe", "long".repeat(40)]
+
+// Record 0 is small enough to be a field of any other.
+fn any_type(edit rng: Rng, record_count: Int) -> Type {
+  match rng.below(9) {
+    0 => :signed(1 + rng.below(64))
+    1 => :unsigned(1 + rng.below(64))
+    2 => :float32
+    3 => :float64
+    4 => :opaque_pointer
+    5 => :pointer("r{rng.below(record_count)}")
+    6 => :record("r0")
+    7 => :array(:array(:pointer("r0"), rng.below(300)), 134)
+    else => :array(:signed(8), rng.below(300))
+  }
+}
+
+fn any_member(edit rng: Rng, record_count: Int, flaw_chance: F64) -> Member {
+  name = if rng.chance(0.5) { names[rng.below(names.size)] } else { "field{rng.below(50)}" }
+  offset = rng.below(1 << rng.below(50))
+  if rng.chance(flaw_chance) { return :bit_field(name, offset, :float32) }
+  if rng.chance(flaw_chance) { return :field(name, offset, :pointer("nowhere")) }
+  match rng.below(8) {
+    0 => :anonymous(
+      offset,
+      List.filled_by(rng.below(5), _ => any_member(edit rng, record_count, flaw_chance)),
+    )
+    1 => :bit_field(name, offset, :signed(1 + rng.below(64)))
+    else => :field(name, offset, any_type(edit rng, record_count))
+  }
+}
+
+test "descriptions that fill several shelves give the plain version's answers" (seed: u64) {
+  var rng = random.new(seed)
+  count = if rng.chance(0.1) { 2 * shelf_size - 1 + rng.below(3) } else { 1 + rng.below(9) }
+  flaw_chance = if rng.chance(0.3) { 0.002 } else { 0.0 }
+  expect_plain_answers(List.filled_by(count, n => {
+    if n == 0 { return Record { name: "r0", size: 3, members: [] } }
+    size = if rng.below(count) < 2 { 40 + rng.below(60) } else { rng.below(4) }
+    members = List.filled_by(size, _ => any_member(edit rng, count, flaw_chance))
+    Record { name: "r{n}", size: 1 << 56, members }
+  }))
 }
