@@ -1,5 +1,7 @@
 // Describes the records of one version of a program, as its debug information would.
 
+import parallel
+
 import ./shelves { Shelf }
 
 pub type Width = Int where 1 <= it <= 64  // In bits.
@@ -72,8 +74,8 @@ pub fn Layout.new(records: [Record], pointer_width: PointerWidth = 64) -> Layout
     }
   }
 
-  layout.shelves =
-    records.chunks(shelf_size).list().map(some_records => layout.shelve(some_records))
+  // If several shelves have a flaw, this fails with the first.
+  layout.shelves = parallel.map(records.chunks(shelf_size).list(), chunk => layout.shelve(chunk))
   layout
 }
 
