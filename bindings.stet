@@ -62,9 +62,7 @@ pub simd fn Binding.read_into(self, memory: Memory, address: u64, edit readings:
     readings[hop.to] = follow(hop, memory, address, root.le64(hop.offset), @pointer_width)
   }
 
-  for visit in @plan.root.visits {
-    read_loads(visit.group.loads, memory, address, edit readings)
-  }
+  for visit in @plan.root.visits { read_loads(visit.loads, memory, address, edit readings) }
 
   // A cursor that isn't a pointer says why its record can't be reached, and that's passed on.
   for level in @plan.deeper {
@@ -80,9 +78,9 @@ pub simd fn Binding.read_into(self, memory: Memory, address: u64, edit readings:
     for visit in level.visits {
       cursor = readings[visit.from]
       if cursor is :pointer(record) {
-        read_loads(visit.group.loads, memory, record, edit readings)
+        read_loads(visit.loads, memory, record, edit readings)
       } else {
-        for load in visit.group.loads { readings[load.slot] = cursor }
+        for load in visit.loads { readings[load.slot] = cursor }
       }
     }
   }

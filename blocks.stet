@@ -1,7 +1,9 @@
 // Runs a plan on a block of root records at once. Each step is done for all of the records before
-// the next begins, so its details stay in registers, and its waits for memory overlap.
+// the next begins, so its details stay in registers, and its waits for memory overlap. A root's
+// place in the block is its lane, and a set of lanes is a u32 with a bit for each.
 
 import hint
+import masks { Lane32 }
 
 import ./layouts { PointerWidth }
 import ./loads { Load }
@@ -10,9 +12,6 @@ import ./plans { Hop, Level, Plan }
 import ./scalars { Reading }
 
 pub const block_size = 32
-
-// A cursor for each of the block's records, as positions in a Window.
-type Column = [u64; block_size]
 
 // The memory, without address 0 or anything past the last address. A position is an address less
 // `start`, in arithmetic that wraps, so one comparison rules out both null and wild pointers.
@@ -24,150 +23,146 @@ fn Window.of(memory: Memory) -> Window {
   Window { start, bytes: bytes[..Int(min(u64(bytes.size), 0 -% start))] }
 }
 
-// The position of every record that's behind a null pointer.
-fn Window.null(self) -> u64 { 0 -% @start }
+fn Window.position_of(self, address: u64) -> u64 { address -% @start }
+fn Window.address_at(self, position: u64) -> u64 { position +% @start }
 
-// A position outside the window that isn't null. It's for a record whose address isn't known.
-fn Window.unknown(self) -> u64 { u64.max_value() - u64(@start == 1) }
-
-// What's left of the window from an offset on. Indexed by a record's position, it gives the bytes
-// at that offset in the record.
+// Indexed by a record's position, this gives the bytes at an offset in that record.
 fn Window.shifted(self, offset: Size) -> [u8] { @bytes[min(offset, @bytes.size)..] }
 
 // A word can be loaded at every position below this.
 fn word_limit(bytes: [u8]) -> u64 { u64(max(bytes.size - 7, 0)) }
 
-// The readings are those of one record after another. An absent path's are never overwritten.
-pub type Block { size: Size, cursors: List<Column>, readings: List<Reading> }
+// Where a record is in each lane. Address 0 means that it can't be reached, unless it's the root.
+type Cursor {
+  positions: [u64; block_size] = [0; block_size],
+  unreadable: u32 = 0,  // The lanes where that's because of a pointer that couldn't be read.
+  is_root: Bool = false,
+}
+
+// The readings are those of one lane after another. An absent path's are never overwritten.
+pub type Block { size: Size, cursors: List<Cursor>, readings: List<Reading> }
   where readings.size == block_size * size
 
 // The size is the number of paths.
 pub fn Block.new(size: Size) -> Block {
   Block {
     size,
-    cursors: List.filled(max(size, 1), [u64(0); block_size]),
+    cursors: List.filled(max(size, 1), Cursor {}),
     readings: List.filled(block_size * size, Reading.absent),
   }
 }
 
 pub fn Block.readings_of(self, lane: Size) -> [Reading] { @readings.chunk(lane, @size) }
 
-pub fn Block.read(
-  edit self,
-  plan: Plan,
-  pointer_width: PointerWidth,
-  memory: Memory,
-  roots: [u64],
-) {
+pub fn Block.read(edit self, plan: Plan, width: PointerWidth, memory: Memory, roots: [u64]) {
   require roots.size == block_size
   claim never allocates
 
-  // A root at address 0 isn't null.
   window = Window.of(memory)
-  for lane, root in roots {
-    @cursors[plan.root_cursor][lane] = if root == 0 {
-      window.unknown()
-    } else {
-      root -% window.start
-    }
-  }
-
-  @run(plan.root, window, pointer_width, memory, roots)
-  for level in plan.deeper { @run(level, window, pointer_width, memory, roots) }
+  var cursor = Cursor { is_root: true }
+  for lane, root in roots { cursor.positions[lane] = window.position_of(root) }
+  @cursors[plan.root_cursor] = cursor
+  @run(plan.root, width, memory, window)
+  for level in plan.deeper { @run(level, width, memory, window) }
 }
 
-fn Block.run(
-  edit self,
-  level: Level,
-  window: Window,
-  pointer_width: PointerWidth,
-  memory: Memory,
-  roots: [u64],
-) {
+fn Block.run(edit self, level: Level, width: PointerWidth, memory: Memory, window: Window) {
   for hop in level.hops {
     @cursors[hop.to] = @cursors[hop.from]
-    follow(hop, window, pointer_width, edit @cursors[hop.to])
+    @cursors[hop.to].follow(hop, width, memory, window)
   }
 
   for visit in level.visits {
-    for load in visit.group.loads {
-      var missed = read_column(load, window, @cursors[visit.from], @size, edit @readings)
-      while missed != 0 {
-        lane = missed.trailing_zeros()
-        missed &= missed - 1
-        @readings[lane * @size + load.slot] = if @cursors[visit.from][lane] == window.null() {
-          :null_pointer
-        } else {
-          read_from_root(load, visit.group.pointers, pointer_width, memory, roots[lane])
-        }
-      }
+    cursor = @cursors[visit.from]
+    for load in visit.loads {
+      for_each_lane(cursor.read_words(load, window, @size, edit @readings), lane => {
+        @readings[lane * @size + load.slot] = cursor.read_carefully(lane, load, memory, window)
+      })
     }
   }
 }
 
-fn follow(hop: Hop, window: Window, pointer_width: PointerWidth, edit records: Column) {
+// Moves to the records that a hop's pointers lead to, and starts to bring those into the cache.
+fn Cursor.follow(edit self, hop: Hop, width: PointerWidth, memory: Memory, window: Window) {
+  for_each_lane(@follow_words(hop, width, window), lane => {
+    record = window.address_at(@positions[lane])
+    if record == 0 and not @is_root { return }
+    address = memory.bits_at(record, hop.offset, 0, width)
+    @positions[lane] = window.position_of(address else 0)
+    if address is none { @unreadable |= u32(1) << lane }
+  })
+
+  @is_root = false
+  for line in hop.other_lines {
+    for position in @positions { window.bytes.prefetch(Int.wrap(position) +% line) }
+  }
+}
+
+// Returns the lanes that it skipped, because the pointer's word isn't in the window.
+fn Cursor.follow_words(edit self, hop: Hop, width: PointerWidth, window: Window) -> u32 {
   hint.no_inline()
-  mask = u64.max_value() >> (64 - pointer_width)
-  bytes = window.shifted(hop.offset)
-  ahead = window.shifted(hop.first_line)
-  (start, null, unknown, limit) = (window.start, window.null(), window.unknown(), word_limit(bytes))
-  for edit at in records {
-    at = if at < limit {
-      next = (bytes.load_le64(Int(at)) & mask) -% start
+  (bytes, ahead) = (window.shifted(hop.offset), window.shifted(hop.first_line))
+  (start, limit, mask) = (window.start, word_limit(bytes), u64.max_value() >> (64 - width))
+  var skipped: u32 = 0
+  for lane in 0..block_size {
+    position = @positions[lane]
+    if position < limit {
+      next = (bytes.load_le64(Int(position)) & mask) -% start
       ahead.prefetch(Int.wrap(next))
-      next
+      @positions[lane] = next
     } else {
       hint.cold_path()
-      if at == null { null } else { unknown }
+      skipped |= u32(1) << lane
     }
   }
 
-  for line in hop.other_lines {
-    for at in records { window.bytes.prefetch(Int.wrap(at) +% line) }
-  }
+  skipped
 }
 
-// Returns a bit for each lane that it skipped, because the field's word isn't in the window.
-simd fn read_column(
+// Returns the lanes that it skipped, because the field's word isn't in the window.
+simd fn Cursor.read_words(
+  self,
   load: Load,
   window: Window,
-  records: Column,
   size: Size,
   edit readings: [Reading],
-) -> u64 {
+) -> u32 {
   require readings.size == block_size * size, load.slot < size
 
   bytes = window.shifted(load.word.offset)
   (slot, shift, limit) = (load.slot, load.word.shift, word_limit(bytes))
   load.decoder.specialize(decoder => {
-    var missed: u64 = 0
+    var skipped: u32 = 0
     for lane in 0..block_size {
-      at = records[lane]
-      if at < limit {
-        readings[lane * size + slot] = decoder.decode(bytes.load_le64(Int(at)) >> shift)
+      position = @positions[lane]
+      if position < limit {
+        readings[lane * size + slot] = decoder.decode(bytes.load_le64(Int(position)) >> shift)
       } else {
         hint.cold_path()
-        missed |= u64(1) << lane
+        skipped |= u32(1) << lane
       }
     }
 
-    missed
+    skipped
   })
 }
 
-// This is for a field that's near the edge of the memory, or behind a pointer that's outside it.
-fn read_from_root(
+fn Cursor.read_carefully(
+  self,
+  lane: Lane32,
   load: Load,
-  pointers: [Size],
-  pointer_width: PointerWidth,
   memory: Memory,
-  root: u64,
+  window: Window,
 ) -> Reading {
-  var record = root
-  for offset in pointers {
-    record = memory.bits_at(record, offset, 0, pointer_width) else return :unreadable
-    if record == 0 { return :null_pointer }
-  }
+  record = window.address_at(@positions[lane])
+  if record != 0 or @is_root { return load.read_carefully(memory, record) }
+  if (@unreadable >> lane) & 1 == 1 { :unreadable } else { :null_pointer }
+}
 
-  load.read_carefully(memory, record)
+inline fn for_each_lane(lanes: u32, use: fn(Lane32)) {
+  var left = lanes
+  while left != 0 {
+    use(left.trailing_zeros())
+    left &= left - 1
+  }
 }

@@ -6,14 +6,14 @@
 // the slot of one of the paths that go through that record, so reading needs no room of its own.
 // The last step that needs a cursor is the one that overwrites it.
 
-import ./loads { Group }
+import ./loads { Group, Load }
 
 // Follows the pointer at an offset in the record at the cursor `from`, and sets the cursor `to`.
 // The lines are offsets that cover the cache lines that will be read in the record it leads to.
 pub data Hop { from: Size, to: Size, offset: Size, first_line: Size, other_lines: List<Size> }
 
 // Makes a group's loads, in the record at the cursor `from`.
-pub data Visit { from: Size, group: Group }
+pub data Visit { from: Size, loads: List<Load> }
 
 // The steps in the records that are a certain number of pointers from the root. Hops go first.
 pub data Level { hops: List<Hop> = [], visits: List<Visit> = [] }
@@ -23,7 +23,7 @@ pub data Plan { root_lines: List<Size>, root_cursor: Size, root: Level, deeper: 
 // Whether every step keeps to the first `size` slots.
 pub fn Level.fits(self, size: Size) -> Bool {
   @hops.all(hop => hop.from < size and hop.to < size)
-    and @visits.all(visit => visit.from < size and visit.group.loads.all(load => load.slot < size))
+    and @visits.all(visit => visit.from < size and visit.loads.all(load => load.slot < size))
 }
 
 // A record that some paths go through, and the pointer in its parent that leads to it.
@@ -32,7 +32,7 @@ data Node {
   pointer: Size = 0,
   depth: Size = 0,
   height: Size = 0,  // The most pointers that a path still has to follow from here.
-  group: Group? = none,
+  loads: List<Load> = [],
   offsets: List<Size> = [],  // Those of the pointers and the words that are read here.
 }
 
@@ -45,8 +45,8 @@ pub fn Plan.new(groups: [Group]) -> Plan {
   var levels = List.filled(nodes[0].height + 1, Level {})
   for n in order {
     node = nodes[n]
-    if node.group is some(group) {
-      levels[node.depth].visits.push(Visit { from: cursors[n], group })
+    if not node.loads.is_empty() {
+      levels[node.depth].visits.push(Visit { from: cursors[n], loads: node.loads })
     }
 
     if node.depth == 0 { continue }
@@ -81,7 +81,7 @@ fn tree_of(groups: [Group]) -> List<Node> {
       at = child
     }
 
-    nodes[at].group = group
+    nodes[at].loads = group.loads
     for load in group.loads { nodes[at].offsets.push(load.word.offset) }
   }
 
@@ -91,7 +91,7 @@ fn tree_of(groups: [Group]) -> List<Node> {
 // A node's cursor is the slot that its last step writes. That's its last load's, or if it has no
 // loads, the cursor of its last child in the order.
 fn cursors_of(nodes: [Node], order: [Int]) -> List<Size> {
-  var cursors = nodes.map(node => node.group?.loads.last()?.slot)
+  var cursors = nodes.map(node => node.loads.last()?.slot)
   for n in reverse order {
     parent = nodes[n].parent
     cursors[parent] = cursors[parent] else cursors[n]
