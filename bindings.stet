@@ -51,7 +51,7 @@ pub fn Binding.read(self, memory: Memory, address: u64) -> List<Reading> {
 pub simd fn Binding.read_into(self, memory: Memory, address: u64, edit readings: [Reading]) {
   require readings.size == @size
   claim never allocates
-  tested claim never panics
+  claim never panics
   claim terminates
 
   @prefetch_root(memory, address)

@@ -126,7 +126,25 @@ pub proof fn specializing_changes_nothing(bits: u64, stored: Scalar, expected: S
   require stored.kind() == expected.kind()
 
   spec decoder = Decoder.new(stored, expected)
-  tested claim identical(decoder.specialize(special => special.decode(bits)), decoder.decode(bits))
+  claim identical(decoder.specialize(special => special.decode(bits)), decoder.decode(bits))
+
+  if decoder.span == decoder.mask and expected.kind() is not :float {
+    full_range_fits(bits, stored, expected)
+  }
+}
+
+// If the range is as large as the stored type, then it's that type's range, and every value fits.
+proof fn full_range_fits(bits: u64, stored: Scalar, expected: Scalar) {
+  require stored.kind() == expected.kind(), expected.kind() is not :float
+
+  spec decoder = Decoder.new(stored, expected)
+
+  require decoder.span == decoder.mask
+
+  claim decoder.form is :signed or decoder.sign_bit == 0
+  claim extended(bits, decoder.mask, decoder.sign_bit) -% decoder.lowest <= decoder.span
+
+  extension_is_exact(bits, stored)
 }
 
 proof fn extension_is_exact(bits: u64, stored: Scalar) {

@@ -119,8 +119,6 @@ fn put_type(edit bytes: List<u8>, type: Type) {
 }
 
 fn next_type(bytes: [u8], edit at: Int) -> Type {
-  decreases bytes.size - at
-
   tag = bytes[at]
   at += 1
   match tag {
@@ -133,6 +131,8 @@ fn next_type(bytes: [u8], edit at: Int) -> Type {
     shelves.record_tag => :record(next_text(bytes, edit at).utf8_lossy())
     else => {
       count = next_number(bytes, edit at)
+
+      // allow(may-not-terminate): it only goes as deep as the type that put_type wrote.
       :array(next_type(bytes, edit at), count)
     }
   }

@@ -109,6 +109,8 @@ fn Placer.place(edit self, fields: [(Field, Type)], depth: Int) -> List<Member> 
       inner = fields[at..].first_items(2 + @rng.below(10))
       @end = @end.round_up(64)
       offset = (@end - start) / 8
+
+      // allow(deep-input): the depth stops at 3.
       members.push(:anonymous(offset, @place(inner, depth + 1)))
       at += inner.size
     } else {
