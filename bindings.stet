@@ -1,6 +1,5 @@
 // Flattens bound paths into lists of offsets and loads, and runs those against memory.
 
-import hint
 import parallel
 
 import ./blocks { Block, block_size }
@@ -161,7 +160,6 @@ inline fn follow(
   address = if word is some(bits) {
     bits & (u64.max_value() >> (64 - width))
   } else {
-    hint.cold_path()
     memory.bits_at(record, hop.offset, 0, width) else return :unreadable
   }
 
@@ -179,7 +177,6 @@ inline fn read_loads(loads: [Load], memory: Memory, record: u64, edit readings: 
     readings[load.slot] = if bytes.le64(load.word.offset) is some(word) {
       load.decoder.decode(word >> load.word.shift)
     } else {
-      hint.cold_path()
       load.read_carefully(memory, record)
     }
   }

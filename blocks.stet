@@ -2,7 +2,6 @@
 // the next begins, so its details stay in registers, and its waits for memory overlap. A root's
 // place in the block is its lane, and a set of lanes is a u32 with a bit for each.
 
-import hint
 import masks { Lane32 }
 
 import ./layouts { PointerWidth }
@@ -99,8 +98,7 @@ fn Cursor.follow(edit self, hop: Hop, width: PointerWidth, memory: Memory, windo
 }
 
 // Returns the lanes that it skipped, because the pointer's word isn't in the window.
-fn Cursor.follow_words(edit self, hop: Hop, width: PointerWidth, window: Window) -> u32 {
-  hint.no_inline()
+simd fn Cursor.follow_words(edit self, hop: Hop, width: PointerWidth, window: Window) -> u32 {
   (bytes, ahead) = (window.shifted(hop.offset), window.shifted(hop.first_line))
   (start, limit, mask) = (window.start, word_limit(bytes), u64.max_value() >> (64 - width))
   var skipped: u32 = 0
@@ -111,7 +109,6 @@ fn Cursor.follow_words(edit self, hop: Hop, width: PointerWidth, window: Window)
       ahead.prefetch(Int.wrap(next))
       @positions[lane] = next
     } else {
-      hint.cold_path()
       skipped |= u32(1) << lane
     }
   }
@@ -138,7 +135,6 @@ simd fn Cursor.read_words(
       if position < limit {
         readings[lane * size + slot] = decoder.decode(bytes.load_le64(Int(position)) >> shift)
       } else {
-        hint.cold_path()
         skipped |= u32(1) << lane
       }
     }

@@ -1,8 +1,6 @@
 // Turns a field's stored bits into the value that a probe expects, without ever changing it.
 // Whatever depends only on the types is worked out once, when the probe is bound.
 
-import hint
-
 import ./scalars { Reading, Scalar }
 
 type Form = signed | unsigned | pointer | float32 | float64 | narrowed_float
@@ -39,10 +37,7 @@ table form_of(stored: Scalar, expected: Scalar) -> Form {
 // The field is in the low bits, and those above it are ignored.
 internal inline fn Decoder.decode(self, bits: u64) -> Reading {
   value = extended(bits, @mask, @sign_bit)
-  if value -% @lowest > @span {
-    hint.cold_path()
-    return :cannot_fit
-  }
+  if value -% @lowest > @span { return :cannot_fit }
 
   // These three need no branch to tell apart, which a match would take.
   if @form is (:signed | :unsigned | :pointer) {
