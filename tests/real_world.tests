@@ -5,7 +5,13 @@ import ../probes { Layout, Member, Memory, Probe, Reading, Record, Request }
 
 fn read_all(layout: Layout, paths: [Str], bytes: [u8]) -> List<Reading> {
   probe = Probe(layout, "task", paths.map(path => Request.required(path)))
-  probe.bind(layout).read(Memory { base: 0x1000, bytes }, 0x1000)
+  binding = probe.bind(layout)
+  memory = Memory { base: 0x1000, bytes }
+  readings = binding.read(memory, 0x1000)
+
+  // There are enough of these to be read in a block.
+  binding.read_each(memory, List.filled(33, u64(0x1000)), (_, row) => { expect row == readings })
+  readings
 }
 
 // GCC laid this out for x86-64, and the offsets are from its debug information:
@@ -73,4 +79,14 @@ test "a path can go around a cycle of pointers 1,000 times" {
   bytes = concat([u64(0x1009).le_bytes(), [1], u64(0x1000).le_bytes(), [2]])
   paths = ["next->".repeat(1000) + "id", "next->".repeat(1001) + "id"]
   expect read_all(layout, paths.map(path => path[..]), bytes) == [:unsigned(1), :unsigned(2)]
+}
+
+test "each of a record's 5,000 fields can be bound" {
+  count = 5000
+  members = List.filled_by(count, n => Member.field("field{n}", n, :unsigned(8)))
+  layout = Layout([Record { name: "task", size: count, members }])
+  paths = List.filled_by(count, n => "field{n}")
+  bytes = List.filled_by(count, n => u8(n % 251))
+  expect read_all(layout, paths.map(path => path[..]), bytes)
+    == bytes.map(byte => Reading.unsigned(byte))
 }
