@@ -17,6 +17,9 @@ pub type Binding {
   plan: Plan,
 }
   where (every slot in absent_slots { slot < size })
+    and (every group in groups {
+      every load in group.loads { load.slot < size }
+    })
     and plan.root.fits(size)
     and every level in plan.deeper { level.fits(size) }
 
