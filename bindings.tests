@@ -1,8 +1,8 @@
 import random { Rng }
 
-import ./decoders { Decoder }
 import ./scalars { Kind, Scalar }
 import ./search { Location }
+import ./tests/plain
 
 fn target(take pointers: List<Size>, bit_offset: Int, scalar: Scalar) -> Target? {
   Target { location: Location { pointers, bit_offset, scalar }, expected: scalar }
@@ -66,16 +66,7 @@ test "nothing is left over from an earlier read" {
 fn plain_read(case: Case, root: u64) -> List<(Reading, u64)> {
   exactly(case.targets.map(target => {
     Target { location, expected } = target else return :absent
-    memory = case.memory()
-    var record = root
-    for offset in location.pointers {
-      record = memory.bits_at(record, offset, 0, case.pointer_width) else return :unreadable
-      if record == 0 { return :null_pointer }
-    }
-
-    (offset, shift) = (location.bit_offset / 8, location.bit_offset % 8)
-    bits = memory.bits_at(record, offset, shift, location.scalar.width()) else return :unreadable
-    Decoder(location.scalar, expected).decode(bits)
+    plain.read(case.memory(), root, case.pointer_width, location, expected)
   }))
 }
 

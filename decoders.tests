@@ -1,3 +1,5 @@
+import ./tests/plain
+
 const ones: u64 = 0xffff_ffff_ffff_ffff
 
 fn decode(bits: u64, stored: Scalar, expected: Scalar) -> Reading {
@@ -30,6 +32,18 @@ fn as_float32(value: F64) -> Reading { decode(value.bits(), :float64, :float32) 
 test "a float is narrowed only if nothing is lost" {
   for value in [0.5, 16_777_216.0, F64.infinity()] { expect as_float32(value) == :float(value) }
   for value in [0.1, 16_777_217.0, 1e300, 1e-300] { expect as_float32(value) == :cannot_fit }
+}
+
+test "narrowing follows IEEE 754's formats, for every exponent and every last digit" {
+  for exponent in 0..2048 {
+    for last_digit in 0..=52 {
+      for digits in [u64(1) << last_digit, ones <<% last_digit] {
+        bits = (u64(exponent % 2) << 63) | (u64(exponent) << 52) | (digits % (1 << 52))
+        expect plain.exactly(decode(bits, :float64, :float32))
+          == plain.exactly(plain.convert(bits, :float64, :float32))
+      }
+    }
+  }
 }
 
 test "a NaN and a negative zero survive narrowing" {

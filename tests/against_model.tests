@@ -3,6 +3,7 @@ import random { Rng }
 
 import ../probes { Alias, Layout, Member, Memory, Probe, Reading, Record, Request, Type }
 import ./model { Move, Program, Rename, Verdict }
+import ./plain { exactly }
 
 const names: List<Text> = ["count", "count", "total", "load", "next", "next", "part", "parts"]
 const base: u64 = 0x1000
@@ -174,17 +175,6 @@ fn refusal(probe: Probe, running: Layout) -> (Verdict, Text) {
   }
 
   panic("it should have been refused")
-}
-
-// Floats are compared by their bits, since a NaN isn't equal to itself.
-fn exactly(reading: Reading) -> (Text, i128) {
-  match reading {
-    :signed(n) => ("signed", n)
-    :unsigned(n) => ("unsigned", n)
-    :float(x) => ("float", x.bits())
-    :pointer(address) => ("pointer", address)
-    else => ("{reading}", 0)
-  }
 }
 
 test "binding and reading agree with the model" (seed: u64) {

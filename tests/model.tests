@@ -1,6 +1,7 @@
 // A slow and plain version of the package, written from SPEC.md and NOTES.md. It lists every
 // candidate for a path, and reads memory one bit at a time. It only shares the package's types.
-import ../probes { Member, Memory, Reading, Record, Type }
+import ../probes { Location, Member, Memory, Reading, Record, Scalar, Type }
+import ./plain
 
 pub type Move = name(Text) | item(Size) | arrow
 
@@ -131,38 +132,24 @@ pub fn read(
   memory: Memory,
   root: u64,
 ) -> Reading {
-  var address = i128(root)
-  for offset in spot.offsets[..spot.offsets.size - 1] {
-    address = number_at(memory, 8 * address + offset, running.pointer_width) else return :unreadable
-    if address == 0 { return :null_pointer }
+  last = spot.offsets.size - 1
+  pointers: List<Size> = spot.offsets[..last].map(bits => bits / 8)
+  location = Location {
+    pointers,
+    bit_offset: spot.offsets[last],
+    scalar: scalar(running, spot.type),
   }
 
-  width = bit_size(running, spot.type)
-  first_bit = 8 * address + spot.offsets[spot.offsets.size - 1]
-  var number = number_at(memory, first_bit, width) else return :unreadable
-  if spot.type is :signed(_) and number >= power(width - 1) { number -= power(width) }
-
-  limit = power(bit_size(expected, wanted))
-  match wanted {
-    :signed(_) => if -limit <= 2 * number < limit { :signed(Int(number)) } else { :cannot_fit }
-    :unsigned(_) => if 0 <= number < limit { :unsigned(u64(number)) } else { :cannot_fit }
-    :float32 | :float64 => {
-      x = if width == 32 { F64(F32.from_bits(u32(number))) } else { F64.from_bits(u64(number)) }
-      if wanted is :float64 or x.is_nan() or F64(F32(x)) == x { :float(x) } else { :cannot_fit }
-    }
-    else => if number < limit { :pointer(u64(number)) } else { :cannot_fit }
-  }
+  plain.read(memory, root, running.pointer_width, location, scalar(expected, wanted))
 }
 
-fn number_at(memory: Memory, first_bit: i128, width: Int) -> i128? {
-  var number = i128(0)
-  for bit in reverse 0..width {
-    at = (first_bit + bit) / 8 - memory.base
-    if at < 0 or at >= memory.bytes.size { return none }
-    number = 2 * number + ((memory.bytes[Int(at)] >> Int((first_bit + bit) % 8)) & 1)
+fn scalar(program: Program, type: Type) -> Scalar {
+  match type {
+    :signed(width) => :signed(width)
+    :unsigned(width) => :unsigned(width)
+    :float32 => :float32
+    :float64 => :float64
+    :pointer(_) | :opaque_pointer => :pointer(program.pointer_width)
+    :array(_, _) | :record(_) => panic("a path ends at a number or a pointer")
   }
-
-  number
 }
-
-fn power(exponent: Int) -> i128 { i128(1) << exponent }
