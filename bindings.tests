@@ -137,6 +137,18 @@ test "a plan reads what the plain version does" (seed: u64) {
   }
 }
 
+test "following the groups by hand gives what read does" (seed: u64) {
+  var rng = random.new(seed)
+  case = any_case(edit rng)
+  binding = flatten(case.targets, case.pointer_width)
+  expect Set.of(binding.groups.map(group => group.pointers)).size == binding.groups.size
+  for _ in 0..20 {
+    root = any_address(edit rng, case.base)
+    expect exactly(plain.read_by_hand(binding, case.memory(), root, case.pointer_width))
+      == exactly(binding.read(case.memory(), root))
+  }
+}
+
 // There are up to three blocks, and some left over.
 fn any_roots(edit rng: Rng, base: u64) -> List<u64> {
   List.filled_by(rng.below(4 * block_size), _ => any_address(edit rng, base))

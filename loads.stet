@@ -15,6 +15,7 @@ pub type Load {
   pub readonly offset: Size,
   pub readonly shift: Int where 0 <= it < 8,
   pub readonly stored: Scalar,
+  pub readonly expected: Scalar,
   internal readonly word: Word,
   internal readonly decoder: Decoder,
 }
@@ -35,6 +36,7 @@ internal fn Load.new(slot: Size, target: Target) -> Load {
     offset: bit_offset / 8,
     shift: bit_offset % 8,
     stored: scalar,
+    expected: target.expected,
     word: word_around(bit_offset, scalar.width()),
     decoder: Decoder.new(scalar, target.expected),
   }

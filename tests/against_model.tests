@@ -155,6 +155,8 @@ fn compare_once(edit rng: Rng) -> List<Text> {
 
   binding = Probe(layout_of(expected), "node", requests, aliases).bind(layout_of(running))
   expect binding.read(memory, root).map(exactly) == readings.map(exactly)
+  expect plain.read_by_hand(binding, memory, root, running.pointer_width).map(exactly)
+    == readings.map(exactly)
 
   // There are enough of these to be read in a block.
   binding.read_each(memory, List.filled(33, root), (_, row) => {

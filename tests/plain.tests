@@ -1,5 +1,29 @@
 // A slow and plain way to read a field, one bit at a time. It only shares the package's types.
-import ../probes { Location, Memory, Reading, Scalar }
+import ../probes { Binding, Location, Memory, Reading, Scalar }
+
+// Follows a binding's public lists, as a caller with a reader of its own would. It panics unless
+// they give each slot exactly one reading.
+pub fn read_by_hand(
+  binding: Binding,
+  memory: Memory,
+  root: u64,
+  pointer_width: Int,
+) -> List<Reading> {
+  var readings = List.filled(binding.size, List<Reading>())
+  for slot in binding.absent_slots { readings[slot].push(:absent) }
+  for group in binding.groups {
+    for load in group.loads {
+      bit_offset = 8 * load.offset + load.shift
+      location = Location { pointers: group.pointers, bit_offset, scalar: load.stored }
+      readings[load.slot].push(read(memory, root, pointer_width, location, load.expected))
+    }
+  }
+
+  readings.map(found => {
+    [only] = found else panic("a slot has {found.size} readings")
+    only
+  })
+}
 
 pub fn read(
   memory: Memory,
