@@ -1,12 +1,16 @@
 // Binds random probes to random versions, and compares the package with the model.
 import random { Rng }
 
-import ../probes { Alias, Layout, Member, Memory, Probe, Reading, Record, Request, Type }
-import ./model { Move, Program, Rename, Verdict }
+import ../probes { Alias, Binding, Layout, Member, Memory, Probe, Reading, Record, Request, Type }
+import ./model { Move, Program, Rename, Spot, Verdict }
 import ./plain { exactly }
 
-const names: List<Text> = ["count", "count", "total", "load", "next", "next", "part", "parts"]
-const base: u64 = 0x1000
+// Those of numbers and pointers come first.
+const names: List<Text> = [
+  "count", "total", "load", "next", "cookie", "part", "parts", "items", "grid",
+]
+
+const value_names = 5
 
 fn pick<T: Copy>(edit rng: Rng, items: [T]) -> T { items[rng.below(items.size)] }
 
@@ -15,29 +19,44 @@ fn any_integer(edit rng: Rng) -> Type {
   if rng.chance(0.5) { :signed(width) } else { :unsigned(width) }
 }
 
-// A part can't hold a part.
-fn usual_type(edit rng: Rng, name: Str, is_in_part: Bool) -> Type {
+fn any_float(edit rng: Rng) -> Type {
+  if rng.chance(0.5) { :float32 } else { :float64 }
+}
+
+fn any_element(edit rng: Rng) -> Type {
+  width = pick(edit rng, [8, 16, 24, 32, 64])
+  if rng.chance(0.5) { :signed(width) } else { :unsigned(width) }
+}
+
+// A part can't hold a part, or anything else that's larger than 8 bytes.
+fn usual_type(edit rng: Rng, root: Str, name: Str, is_in_part: Bool) -> Type {
   match name {
-    "load" => if rng.chance(0.5) { :float32 } else { :float64 }
-    "next" => :pointer("node")
+    "load" => any_float(edit rng)
+    "next" => if rng.chance(0.1) { :opaque_pointer } else { :pointer(root) }
+    "cookie" => if rng.chance(0.7) { :opaque_pointer } else { :pointer("part") }
     "part" => if is_in_part { :pointer("part") } else { :record("part") }
     "parts" if not is_in_part => :array(:record("part"), 1 + rng.below(2))
+    "items" if is_in_part => :array(:unsigned(16), rng.below(4))
+    "items" => :array(any_element(edit rng), 1 + rng.below(4))
+    "grid" if not is_in_part =>
+      :array(:array(any_element(edit rng), 2 + rng.below(2)), 1 + rng.below(3))
     else => any_integer(edit rng)
   }
 }
 
-fn any_members(edit rng: Rng, is_in_part: Bool, depth: Int) -> List<Member> {
+fn any_members(edit rng: Rng, root: Str, is_in_part: Bool, depth: Int) -> List<Member> {
   var members = List<Member>()
-  for _ in 0..rng.below(7 - 2 * depth) {
-    name = pick(edit rng, names)
+  for usual_name in names {
+    if rng.chance(if depth == 0 { 0.2 } else { 0.8 }) { continue }
+    name = if rng.chance(0.15) { pick(edit rng, names) } else { usual_name }
     like = if rng.chance(0.05) { pick(edit rng, names) } else { name }
-    type = usual_type(edit rng, like, is_in_part)
+    type = usual_type(edit rng, root, like, is_in_part)
     member: Member = if depth < 2 and rng.chance(0.2) {
-      :anonymous(8 * rng.below(2), any_members(edit rng, is_in_part, depth + 1))
+      :anonymous(8 * rng.below(2), any_members(edit rng, root, is_in_part, depth + 1))
     } else if type is (:signed(_) | :unsigned(_)) and rng.chance(0.3) {
       :bit_field(name, rng.below(128), type)
     } else {
-      :field(name, 8 * rng.below(3), type)
+      :field(name, if rng.chance(0.1) { rng.below(17) } else { 8 * rng.below(3) }, type)
     }
 
     members.push(member)
@@ -46,28 +65,57 @@ fn any_members(edit rng: Rng, is_in_part: Bool, depth: Int) -> List<Member> {
   members
 }
 
-fn program(edit rng: Rng, take node: List<Member>, take part: List<Member>) -> Program {
+fn program(edit rng: Rng, root: Str, take node: List<Member>, take part: List<Member>) -> Program {
   Program {
     records: [
-      Record { name: "node", size: 112, members: node },
+      Record { name: root, size: 112, members: node },
       Record { name: "part", size: 40, members: part },
     ],
     pointer_width: pick(edit rng, [32, 64]),
+    root,
   }
 }
 
-fn any_expected(edit rng: Rng) -> Program {
-  part = ["count", "total", "load", "next"].map(name => {
-    Member.field(name, 0, usual_type(edit rng, name, true))
-  })
+// The root may have been renamed, and another record may have one of its names.
+fn any_running(edit rng: Rng) -> Program {
+  root = pick(edit rng, ["node", "node", "node", "vertex"])
+  node = any_members(edit rng, root, false, 0)
+  part = any_members(edit rng, root, true, 0)
+  var running = program(edit rng, root, node, part)
+  if rng.chance(0.15) {
+    name = if root == "node" { "vertex" } else { "node" }
+    running.records.push(Record { name, size: 112, members: any_members(edit rng, root, false, 0) })
+  }
 
-  node = part + [:field("part", 0, :record("part")), :field("parts", 0, :array(:record("part"), 2))]
-  program(edit rng, node, part)
+  running
+}
+
+fn any_expected(edit rng: Rng) -> Program {
+  part: List<Member> = [
+    :field("count", 0, any_integer(edit rng)),
+    :field("total", 0, any_integer(edit rng)),
+    :field("load", 0, any_float(edit rng)),
+    :field("next", 0, :pointer("node")),
+    :field("cookie", 0, usual_type(edit rng, "node", "cookie", true)),
+    :field("items", 0, :array(any_element(edit rng), 3)),
+  ]
+
+  node = part + [
+    :field("part", 0, :record("part")),
+    :field("parts", 0, :array(:record("part"), 2)),
+    :field("grid", 0, :array(:array(any_element(edit rng), 3), 2)),
+  ]
+
+  program(edit rng, "node", node, part)
 }
 
 fn any_path(edit rng: Rng) -> List<Move> {
   var path = List<Move>()
   loop {
+    if rng.chance(0.1) {
+      return path + [:name("grid"), :item(rng.below(2)), :item(rng.below(3))]
+    }
+
     if rng.chance(0.15) {
       path.push(:name("part"))
     } else if rng.chance(0.15) {
@@ -78,7 +126,8 @@ fn any_path(edit rng: Rng) -> List<Move> {
     path.append([:name("next"), :arrow])
   }
 
-  path + [:name(pick(edit rng, names[..5]))]
+  if rng.chance(0.15) { return path + [:name("items"), :item(rng.below(3))] }
+  path + [:name(pick(edit rng, names[..value_names]))]
 }
 
 const known_renames: List<Rename> = [
@@ -89,6 +138,9 @@ const known_renames: List<Rename> = [
   Rename { record: "node", from: [:name("next")], to: [:name("part"), :name("next")] },
   Rename { record: "node", from: [:name("part")], to: [:name("parts"), :item(0)] },
   Rename { record: "node", from: [:name("part"), :name("count")], to: [:name("count")] },
+  Rename { record: "node", from: [:name("items")], to: [:name("grid"), :item(1)] },
+  Rename { record: "node", from: [:name("items"), :item(0)], to: [:name("count")] },
+  Rename { record: "part", from: [:name("cookie")], to: [:name("next")] },
 ]
 
 fn written(path: [Move]) -> Text {
@@ -101,16 +153,22 @@ fn written(path: [Move]) -> Text {
   pieces.join("")[1..].replace("->.", "->")
 }
 
+const top = u64.max_value()
+
+// The memory may start at address 0, or cross the last address of either pointer width.
+const bases: List<u64> = [0, 1, 0x1000, 0x1000, (1 << 32) - 128, 1 << 40, top - 255, top - 127]
+
 // Most words are addresses in or near the memory, so that pointers lead somewhere.
-fn any_bytes(edit rng: Rng) -> List<u8> {
+fn any_bytes(edit rng: Rng, base: u64) -> List<u8> {
   var bytes = List<u8>()
   for _ in 0..32 {
-    bytes.put_le64(match rng.below(8) {
+    bytes.put_le64(match rng.below(9) {
       0 => 0
       1 => rng.next()
       2 => u64.wrap(-rng.below(300))
-      3 => base - 16 + u64(rng.below(280))
-      else => base + 8 * u64(rng.below(32))
+      3 => F64(F32.from_bits(u32.wrap(rng.next()))).bits() ^ (u64(rng.below(2)) << rng.below(30))
+      4 => base +% u64.wrap(rng.below(280) - 16)
+      else => base +% 8 * u64(rng.below(32))
     })
   }
 
@@ -119,33 +177,46 @@ fn any_bytes(edit rng: Rng) -> List<u8> {
 
 fn layout_of(program: Program) -> Layout { Layout(program.records, program.pointer_width) }
 
-// Returns the name of each outcome that came up.
+// Returns the name of each outcome that came up, and of each rare input that a path was found with.
 fn compare_once(edit rng: Rng) -> List<Text> {
   expected = any_expected(edit rng)
-  node = any_members(edit rng, false, 0)
-  part = any_members(edit rng, true, 0)
-  running = program(edit rng, node, part)
+  var running = any_running(edit rng)
   renames = known_renames.filter(_ => rng.chance(0.25))
-  aliases = renames.map(each => Alias.field(each.record, written(each.from), written(each.to)))
-  bytes = any_bytes(edit rng)
-  memory = Memory { base, bytes }
-  root = base - 8 + 8 * u64(rng.below(34))
+  root_aliases = List<Text>.filled(rng.below(3), "vertex")
+  aliases = root_aliases.map(name => Alias.root(name))
+    + renames.map(each => Alias.field(each.record, written(each.from), written(each.to)))
+
+  roots = model.possible_roots(running, root_aliases + ["node"])
+  if roots.size > 1 {
+    probe = Probe(layout_of(expected), "node", [:optional("count")], aliases)
+    expect probe.bind(layout_of(running)) fails :ambiguous_root("node", "vertex")
+    return ["ambiguous root"]
+  }
+
+  if roots is [only] { running.root = only }
 
   // Each path that should be refused is tried after all those so far that shouldn't.
-  var requests = List<Request>(), readings = List<Reading>(), outcomes = List<Text>()
+  var requests = List<Request>(), found = List<(Type, Spot)?>(), outcomes = List<Text>()
   for _ in 0..12 {
     path = any_path(edit rng)
     text = written(path)
     request: Request = if rng.chance(0.5) { :optional(text) } else { :required(text) }
-    verdict = model.judge(expected, running, path, renames)
+    verdict: Verdict = if roots.is_empty() {
+      :missing
+    } else {
+      model.judge(expected, running, path, renames)
+    }
+
     if verdict is :found(spot) {
       requests.push(request)
-      readings.push(
-        model.read(expected, model.type_at(expected, path), running, spot, memory, root)
+      found.push((model.type_at(expected, path), spot))
+      outcomes.append(
+        ["cookie", "items", "grid"].filter_map(name => text.find_bytes(name).map(_ => Text(name)))
       )
+      if running.root != "node" { outcomes.push("renamed root") }
     } else if verdict is :missing and request is :optional(_) {
       requests.push(request)
-      readings.push(:absent)
+      found.push(none)
     } else {
       probe = Probe(layout_of(expected), "node", requests + [request], aliases)
       expect refusal(probe, layout_of(running)) == (verdict, text)
@@ -154,16 +225,44 @@ fn compare_once(edit rng: Rng) -> List<Text> {
   }
 
   binding = Probe(layout_of(expected), "node", requests, aliases).bind(layout_of(running))
-  expect binding.read(memory, root).map(exactly) == readings.map(exactly)
-  expect plain.read_by_hand(binding, memory, root, running.pointer_width).map(exactly)
-    == readings.map(exactly)
+  base = pick(edit rng, bases)
+  bytes = any_bytes(edit rng, base)
+  memory = Memory { base, bytes }
+  addresses = List.filled_by(3, _ => base +% u64.wrap(8 * rng.below(34) - 8))
+  rows = addresses.map(address => found.map(each => {
+    (wanted, spot) = each else return exactly(:absent)
+    exactly(model.read(expected, wanted, running, spot, memory, address))
+  }))
+
+  expect_rows(binding, running.pointer_width, memory, addresses, rows)
+  outcomes + rows[0].map(reading => reading.0)
+}
+
+// Every way to read gives these rows, one for each address.
+fn expect_rows(
+  binding: Binding,
+  pointer_width: Int,
+  memory: Memory,
+  addresses: [u64],
+  rows: [List<(Text, i128)>],
+) {
+  for at, address in addresses {
+    expect binding.read(memory, address).map(exactly) == rows[at]
+    expect plain.read_by_hand(binding, memory, address, pointer_width).map(exactly) == rows[at]
+  }
 
   // There are enough of these to be read in a block.
-  binding.read_each(memory, List.filled(33, root), (_, row) => {
-    expect row.map(exactly) == readings.map(exactly)
-  })
+  many = List.filled_by(33, at => addresses[at % addresses.size])
+  binding.read_each(memory, many, (at, row) => { expect row.map(exactly) == rows[at % rows.size] })
+  right_count = binding.fold(
+    memory,
+    many,
+    0,
+    (edit count, at, row) => if row.map(exactly) == rows[at % rows.size] { count += 1 },
+    (edit count, take later) => { count += later },
+  )
 
-  outcomes + readings.map(reading => exactly(reading).0)
+  expect right_count == many.size
 }
 
 fn refusal(probe: Probe, running: Layout) -> (Verdict, Text) {
@@ -172,7 +271,7 @@ fn refusal(probe: Probe, running: Layout) -> (Verdict, Text) {
       :missing(path) => (:missing, path)
       :wrong_kind(path) => (:wrong_kind, path)
       :ambiguous(path, _, _) => (:ambiguous, path)
-      :ambiguous_root(_, _) => panic("the root has no alias")
+      :ambiguous_root(_, _) => panic("only one record has a name of the root")
     }
   }
 
@@ -184,11 +283,17 @@ test "binding and reading agree with the model" (seed: u64) {
   for _ in 0..10 { _ = compare_once(edit rng) }
 }
 
-test "the random cases reach all three refusals and all eight readings" {
+test "the random cases reach all four refusals, all eight readings and the rarer inputs" {
   var rng = random.new(1), counts = Map<Text, Int>()
-  for _ in 0..300 {
+  for _ in 0..500 {
     for outcome in compare_once(edit rng) { counts.increment(outcome) }
   }
 
-  expect counts.size == 11 and counts.all((_, count) => count >= 10)
+  refusals = ["missing", "wrong_kind", "ambiguous", "ambiguous root"]
+  values = ["signed", "unsigned", "float", "pointer"]
+  others = ["absent", "cannot fit", "behind a null pointer", "unreadable"]
+  inputs = ["cookie", "items", "grid", "renamed root"]
+  wanted = refusals[..] + values + others + inputs
+  expect counts.size == wanted.size
+  for name in wanted { expect counts[name] >= 10 }
 }

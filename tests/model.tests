@@ -5,13 +5,18 @@ import ./plain
 
 pub type Move = name(Text) | item(Size) | arrow
 
-pub data Program { records: List<Record>, pointer_width: Int }
+pub data Program { records: List<Record>, pointer_width: Int, root: Text }
 pub data Rename { record: Text, from: List<Move>, to: List<Move> }
 
 // The offsets are in bits. All but the last are of pointers to follow.
 pub data Spot { offsets: List<Int>, type: Type }
 
 pub type Verdict = found(Spot) | ambiguous | wrong_kind | missing
+
+// Returns the records that the probe could take for its root.
+pub fn possible_roots(running: Program, names: [Text]) -> List<Text> {
+  running.records.map(record => record.name).filter(name => names.has(name))
+}
 
 pub fn judge(expected: Program, running: Program, path: [Move], renames: [Rename]) -> Verdict {
   wanted = kind(type_at(expected, path))
@@ -65,7 +70,7 @@ fn spellings(expected: Program, path: [Move], at: Int, renames: [Rename]) -> Lis
 }
 
 fn walk(program: Program, path: [Move], edit is_wrong_kind: Bool) -> List<Spot> {
-  var spots: List<Spot> = [Spot { offsets: [0], type: :record("node") }]
+  var spots: List<Spot> = [Spot { offsets: [0], type: :record(program.root) }]
   for move in path {
     var next = List<Spot>()
     for spot in spots {
