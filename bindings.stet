@@ -20,8 +20,7 @@ pub type Binding {
     and (every group in groups {
       every load in group.loads { load.slot < size }
     })
-    and plan.root.fits(size)
-    and every level in plan.deeper { level.fits(size) }
+    and plan.fits(size)
 
 // There's a target for each path, which is none if its field is absent.
 internal fn flatten(targets: [Target?], pointer_width: PointerWidth) -> Binding {

@@ -39,8 +39,8 @@ type Cursor {
 }
 
 // The readings are those of one lane after another. An absent path's are never overwritten.
-pub type Block { size: Size, cursors: List<Cursor>, readings: List<Reading> }
-  where readings.size == block_size * size
+pub type Block { pub readonly size: Size, cursors: List<Cursor>, readings: List<Reading> }
+  where cursors.size == max(size, 1) and readings.size == block_size * size
 
 // The size is the number of paths.
 pub fn Block.new(size: Size) -> Block {
@@ -51,10 +51,11 @@ pub fn Block.new(size: Size) -> Block {
   }
 }
 
-pub fn Block.readings_of(self, lane: Size) -> [Reading] { @readings.chunk(lane, @size) }
+pub fn Block.readings_of(self, lane: Lane32) -> [Reading] { @readings.chunk(lane, @size) }
 
 pub fn Block.read(edit self, plan: Plan, width: PointerWidth, memory: Memory, roots: [u64]) {
   require roots.size == block_size
+  proved require plan.fits(@size)
   claim never allocates
 
   window = Window.of(memory)
@@ -66,6 +67,8 @@ pub fn Block.read(edit self, plan: Plan, width: PointerWidth, memory: Memory, ro
 }
 
 fn Block.run(edit self, level: Level, width: PointerWidth, memory: Memory, window: Window) {
+  proved require level.fits(@size)
+
   for hop in level.hops {
     @cursors[hop.to] = @cursors[hop.from]
     @cursors[hop.to].follow(hop, width, memory, window)

@@ -21,6 +21,10 @@ pub data Level { hops: List<Hop> = [], visits: List<Visit> = [] }
 pub data Plan { root_lines: List<Size>, root_cursor: Size, root: Level, deeper: List<Level> }
 
 // Whether every step keeps to the first `size` slots.
+pub fn Plan.fits(self, size: Size) -> Bool {
+  @root_cursor < max(size, 1) and @root.fits(size) and @deeper.all(level => level.fits(size))
+}
+
 pub fn Level.fits(self, size: Size) -> Bool {
   @hops.all(hop => hop.from < size and hop.to < size)
     and @visits.all(visit => visit.from < size and visit.loads.all(load => load.slot < size))
