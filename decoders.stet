@@ -1,6 +1,7 @@
 // Turns a field's stored bits into the value that a probe expects, without ever changing it.
 // Whatever depends only on the types is worked out once, when the probe is bound.
 
+import ./meanings { can_hold, converted, stored_value }
 import ./scalars { Reading, Scalar }
 
 type Form = signed | unsigned | pointer | float32 | float64 | narrowed_float
@@ -86,16 +87,19 @@ fn narrowed(value: F64) -> Reading {
   if value.is_nan() or F64(F32(value)) == value { :float(value) } else { :cannot_fit }
 }
 
-// The number that a field's bits stand for, in two's complement.
-spec fn stored_value(bits: u64, stored: Scalar) -> Int {
-  count = 1 << stored.width()
-  unsigned = bits % count
-  if stored is :signed(_) and 2 * unsigned >= count { unsigned - count } else { unsigned }
-}
+// A decoder gives the right reading for the low bits of a word, whatever is above them.
+pub proof fn decodes_exactly(word: u64, stored: Scalar, expected: Scalar) {
+  require stored.kind() == expected.kind()
 
-spec fn can_hold(type: Scalar, value: Int) -> Bool {
-  count = 1 << type.width()
-  if type is :signed(_) { -count <= 2 * value < count } else { 0 <= value < count }
+  spec bits = word & (u64.max_value() >> (64 - stored.width()))
+  spec decoder = Decoder.new(stored, expected)
+  claim identical(decoder.decode(word), converted(bits, stored, expected))
+
+  prove extended(word, decoder.mask, decoder.sign_bit)
+    == extended(bits, decoder.mask, decoder.sign_bit)
+  prove identical(decoder.decode(word), decoder.decode(bits))
+  unfold converted(bits, stored, expected)
+  if expected.kind() is not :float { integers_are_exact(bits, stored, expected) }
 }
 
 // An integer or a pointer reads as exactly what's stored, unless the expected type can't hold that.

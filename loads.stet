@@ -1,6 +1,7 @@
 // The lists of offsets and loads that paths are bound to.
 
 import ./decoders { Decoder }
+import ./meanings { field_in }
 import ./memories { Memory }
 import ./scalars { Reading, Scalar }
 import ./search { Location }
@@ -18,6 +19,15 @@ pub type Load {
   pub readonly expected: Scalar,
   internal readonly word: Word,
   internal readonly decoder: Decoder,
+}
+  claim @stored.kind() == @expected.kind() and @decoder == Decoder.new(@stored, @expected)
+  claim @word == no_word
+    or (8 * @word.offset + @word.shift == 8 * @offset + @shift
+      and @word.shift + @stored.width() <= 64)
+
+// What the load should read in the record at an address.
+pub spec fn Load.reading_in(self, memory: Memory, record: u64) -> Reading {
+  field_in(memory, record, 8 * @offset + @shift, @stored, @expected)
 }
 
 // The 64 bits that hold a field start at `offset`, and the field starts `shift` bits into them.
@@ -55,5 +65,22 @@ fn word_around(bit_offset: Int, width: Int) -> Word {
 
 // This is for the few fields that one 64-bit load can't fetch, such as those at the memory's edges.
 internal fn Load.read_carefully(self, memory: Memory, record: u64) -> Reading {
-  @decoder.decode(memory.bits_at(record, @offset, @shift, @stored.width()) else return :unreadable)
+  claim identical(result, @reading_in(memory, record))
+
+  bits = memory.bits_at(record, @offset, @shift, @stored.width()) else return :unreadable
+  proof decoders.decodes_exactly(bits, @stored, @expected)
+  @decoder.decode(bits)
+}
+
+// If a load's word is in the memory, decoding that gives the right reading too.
+pub proof fn word_is_enough(load: Load, memory: Memory, record: u64) {
+  spec at = record - memory.base + load.word.offset
+
+  require memory.base <= record, at + 8 <= memory.bytes.size
+
+  spec word = memory.bytes.load_le64(at) >> load.word.shift
+  claim identical(load.decoder.decode(word), load.reading_in(memory, record))
+
+  memories.word_holds_bits(memory.bytes, at, load.word.shift, load.stored.width())
+  decoders.decodes_exactly(word, load.stored, load.expected)
 }

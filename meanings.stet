@@ -1,0 +1,56 @@
+// What a reading should be, in the words that the claims use. None of this is ever run.
+
+import cursor/low_bits { number_at }
+
+import ./memories { Memory }
+import ./scalars { Reading, Scalar }
+
+// A field's bits, taken one at a time, or none unless all of them are in the memory.
+pub spec fn bits_in(memory: Memory, record: u64, bit_offset: Int, width: Int) -> u64? {
+  first = 8 * (record - memory.base) + bit_offset
+  if first < 0 or first + width > 8 * memory.bytes.size { return none }
+  u64.wrap(number_at(memory.bytes, first, width))
+}
+
+// The number that a field's bits stand for, in two's complement.
+pub spec fn stored_value(bits: u64, stored: Scalar) -> Int {
+  count = 1 << stored.width()
+  unsigned = bits % count
+  if stored is :signed(_) and 2 * unsigned >= count { unsigned - count } else { unsigned }
+}
+
+pub spec fn can_hold(type: Scalar, value: Int) -> Bool {
+  count = 1 << type.width()
+  if type is :signed(_) { -count <= 2 * value < count } else { 0 <= value < count }
+}
+
+// The reading for a field that has these bits.
+pub spec fn converted(bits: u64, stored: Scalar, expected: Scalar) -> Reading {
+  opaque
+  if stored is :float32 { return :float(F64(F32.from_bits(u32.wrap(bits)))) }
+  if stored is :float64 {
+    x = F64.from_bits(bits)
+    fits = expected is :float64 or x.is_nan() or F64(F32(x)) == x
+    return if fits { :float(x) } else { :cannot_fit }
+  }
+
+  value = stored_value(bits, stored)
+  if not can_hold(expected, value) { return :cannot_fit }
+  match expected {
+    :signed(_) => :signed(Int.wrap(value))
+    :unsigned(_) => :unsigned(u64.wrap(value))
+    else => :pointer(u64.wrap(value))
+  }
+}
+
+// The reading for a field of the record at an address.
+pub spec fn field_in(
+  memory: Memory,
+  record: u64,
+  bit_offset: Int,
+  stored: Scalar,
+  expected: Scalar,
+) -> Reading {
+  bits = bits_in(memory, record, bit_offset, stored.width()) else return :unreadable
+  converted(bits, stored, expected)
+}
