@@ -8,24 +8,49 @@ import ./loads { Group, Load, Target }
 import ./memories { Memory }
 import ./plans { Hop, Plan }
 import ./scalars { Reading }
+import ./stages { is_sound }
 
 pub type Binding {
   pub readonly size: Size,  // The number of paths, each of which gets a reading.
   pub readonly groups: List<Group>,
   pub readonly absent_slots: List<Size>,
-  pointer_width: PointerWidth,
+  internal readonly pointer_width: PointerWidth,
   plan: Plan,
+  internal readonly targets: ProofOnly<List<Target?>>,  // What each slot is bound to.
 }
   where (every slot in absent_slots { slot < size })
     and (every group in groups {
       every load in group.loads { load.slot < size }
     })
     and plan.fits(size)
+  claim @targets.size == @size and is_sound(@plan, @targets)
+  // The public lists say just what the targets do.
+  claim every slot in 0..@size { @absent_slots.has(slot) == (@targets[slot] is none) }
+  claim every slot in 0..@size {
+    @absent_slots.has(slot) or any group in @groups { has_slot(group.loads, slot) }
+  }
+  claim every group in @groups {
+    every load in group.loads {
+      @targets[load.slot] is some(target) and load.is_for(target, group.pointers)
+    }
+  }
+
+spec fn has_slot(loads: [Load], slot: Int) -> Bool {
+  any load in loads { load.slot == slot }
+}
 
 // There's a target for each path, which is none if its field is absent.
 internal fn flatten(targets: [Target?], pointer_width: PointerWidth) -> Binding {
+  claim result.targets == targets and result.pointer_width == pointer_width
+
   var loads = Map<List<Size>, List<Load>>(), absent_slots = List<Size>()
   for slot, target in targets {
+    invariant every done in 0..slot {
+      if targets[done] is some(found) {
+        loads.get(found.location.pointers) is some(there) and has_slot(there, done)
+      }
+    }
+
     if target is some(found) {
       loads.get_or_insert(found.location.pointers, []).push(Load.new(slot, found))
     } else {
@@ -33,12 +58,31 @@ internal fn flatten(targets: [Target?], pointer_width: PointerWidth) -> Binding 
     }
   }
 
+  spec all_loads = loads
   groups =
     loads.into_list().map(((pointers, loads_there)) => Group { pointers, loads: loads_there })
+  prove every _, there in all_loads {
+    any group in groups { group.loads == there }
+  }
+
+  prove every slot in 0..targets.size {
+    if targets[slot] is not none {
+      any group in groups { has_slot(group.loads, slot) }
+    }
+  }
+
   plan = Plan.new(groups)
+  if not stages.check(plan, targets) { panic("the planner gave a slot the wrong steps") }
 
   // allow(slow-guard): the slots are checked once here, so that reading never has to check them.
-  Binding { size: targets.size, groups, absent_slots, pointer_width, plan }
+  Binding {
+    size: targets.size,
+    groups,
+    absent_slots,
+    pointer_width,
+    plan,
+    targets: proof_only(targets),
+  }
 }
 
 // Reads the root record at an address, and returns a reading for each path, in the probe's order.

@@ -52,6 +52,15 @@ internal fn Load.new(slot: Size, target: Target) -> Load {
   }
 }
 
+// Whether this load reads a target, if it's made after following these pointers.
+internal fn Load.is_for(self, target: Target, pointers: [Size]) -> Bool {
+  location = target.location
+  pointers == location.pointers
+    and 8 * @offset + @shift == location.bit_offset
+    and @stored == location.scalar
+    and @expected == target.expected
+}
+
 // An aligned word is best, since it doesn't reach into a cache line that the field isn't in.
 fn word_around(bit_offset: Int, width: Int) -> Word {
   if bit_offset % 64 + width <= 64 {
