@@ -1,14 +1,18 @@
 // Flattens bound paths into lists of offsets and loads, and runs those against memory.
 
+part proofs/bindings
+
 import parallel
 
 import ./blocks { Block, block_size }
 import ./layouts { PointerWidth }
-import ./loads { Group, Load, Target }
+import ./loads { Group, Load, Target, word_is_enough }
+import ./meanings { Root, pointer_in }
 import ./memories { Memory }
 import ./plans { Hop, Plan }
 import ./scalars { Reading }
-import ./stages { is_sound }
+import ./stages { Stage }
+import ./traces { Trace, loaded }
 
 pub type Binding {
   pub readonly size: Size,  // The number of paths, each of which gets a reading.
@@ -23,7 +27,7 @@ pub type Binding {
       every load in group.loads { load.slot < size }
     })
     and plan.fits(size)
-  claim @targets.size == @size and is_sound(@plan, @targets)
+  claim @targets.size == @size and Trace { plan: @plan, targets: @targets }.is_sound()
   // The public lists say just what the targets do.
   claim every slot in 0..@size { @absent_slots.has(slot) == (@targets[slot] is none) }
   claim every slot in 0..@size {
@@ -85,8 +89,17 @@ internal fn flatten(targets: [Target?], pointer_width: PointerWidth) -> Binding 
   }
 }
 
+// Each reading is of its own path's field, in the root record at an address.
+pub spec fn Binding.is_read(self, memory: Memory, address: u64, readings: [Reading]) -> Bool {
+  root = Root { memory, pointer_width: @pointer_width, address }
+  readings.size == @size
+    and every slot in 0..@size { identical(readings[slot], root.reading_of(@targets[slot])) }
+}
+
 // Reads the root record at an address, and returns a reading for each path, in the probe's order.
 pub fn Binding.read(self, memory: Memory, address: u64) -> List<Reading> {
+  claim @is_read(memory, address, result)
+
   var readings = List.filled(@size, Reading.absent)
   @read_into(memory, address, edit readings)
   readings
@@ -95,23 +108,45 @@ pub fn Binding.read(self, memory: Memory, address: u64) -> List<Reading> {
 // Like read, but overwrites a list that the caller keeps from one call to the next.
 pub simd fn Binding.read_into(self, memory: Memory, address: u64, edit readings: [Reading]) {
   require readings.size == @size
+  claim @is_read(memory, address, readings)
   claim never allocates
   claim never panics
   claim terminates
 
+  spec trace = Trace { plan: @plan, targets: @targets }
+  spec root = Root { memory, pointer_width: @pointer_width, address }
   @prefetch_root(memory, address)
-  for slot in @absent_slots { readings[slot] = :absent }
+  for at, slot in @absent_slots {
+    invariant every done in @absent_slots[..at] { readings[done] is :absent }
 
-  root = memory.bytes_from(address)
-  for hop in @plan.root.hops {
-    readings[hop.to] = follow(hop, memory, address, root.le64(hop.offset), @pointer_width)
+    readings[slot] = :absent
   }
 
-  for visit in @plan.root.visits { read_loads(visit.loads, memory, address, edit readings) }
+  bytes = memory.bytes_from(address)
+  for at, hop in @plan.root.hops {
+    invariant holds(trace, root, trace.before_hop(0, at), readings)
+
+    proof traces.hop_is_right(trace, root, trace.before_hop(0, at)[hop.from], 0, hop)
+    readings[hop.to] = follow(hop, memory, address, bytes.le64(hop.offset), @pointer_width)
+  }
+
+  for at, visit in @plan.root.visits {
+    invariant holds(trace, root, trace.before_visit(0, at), readings)
+
+    proof visit_is_right(trace, root, 0, at, readings)
+    read_loads(visit.loads, memory, address, edit readings)
+  }
 
   // A cursor that isn't a pointer says why its record can't be reached, and that's passed on.
-  for level in @plan.deeper {
-    for hop in level.hops {
+  for above, level in @plan.deeper {
+    spec depth = above + 1
+
+    invariant holds(trace, root, trace.before_level(depth), readings)
+
+    for at, hop in level.hops {
+      invariant holds(trace, root, trace.before_hop(depth, at), readings)
+
+      proof traces.hop_is_right(trace, root, trace.before_hop(depth, at)[hop.from], depth, hop)
       cursor = readings[hop.from]
       readings[hop.to] = if cursor is :pointer(record) {
         follow(hop, memory, record, memory.word_at(record, hop.offset), @pointer_width)
@@ -120,12 +155,20 @@ pub simd fn Binding.read_into(self, memory: Memory, address: u64, edit readings:
       }
     }
 
-    for visit in level.visits {
+    for at, visit in level.visits {
+      invariant holds(trace, root, trace.before_visit(depth, at), readings)
+
+      proof visit_is_right(trace, root, depth, at, readings)
       cursor = readings[visit.from]
       if cursor is :pointer(record) {
         read_loads(visit.loads, memory, record, edit readings)
       } else {
-        for load in visit.loads { readings[load.slot] = cursor }
+        spec before = readings
+        for done, load in visit.loads {
+          invariant identical(readings, with_loads(before, memory, cursor, visit.loads[..done]))
+
+          readings[load.slot] = cursor
+        }
       }
     }
   }
@@ -203,7 +246,15 @@ inline fn follow(
   word: u64?,
   width: PointerWidth,
 ) -> Reading {
+  spec at = record - memory.base + hop.offset
+  proved require if word is some(bits) {
+    0 <= at and at + 8 <= memory.bytes.size and bits == memory.bytes.load_le64(at)
+  }
+
+  claim result == pointer_in(memory, record, hop.offset, width)
+
   address = if word is some(bits) {
+    proof memories.word_holds_bits(memory.bytes, at, 0, width)
     bits & (u64.max_value() >> (64 - width))
   } else {
     memory.bits_at(record, hop.offset, 0, width) else return :unreadable
@@ -218,9 +269,14 @@ inline fn follow(
 }
 
 inline fn read_loads(loads: [Load], memory: Memory, record: u64, edit readings: [Reading]) {
+  claim identical(readings, with_loads(old readings, memory, :pointer(record), loads))
+
   bytes = memory.bytes_from(record)
-  for load in loads {
+  for done, load in loads {
+    invariant identical(readings, with_loads(old readings, memory, :pointer(record), loads[..done]))
+
     readings[load.slot] = if bytes.le64(load.word.offset) is some(word) {
+      proof word_is_enough(load, memory, record)
       load.decoder.decode(word >> load.word.shift)
     } else {
       load.read_carefully(memory, record)

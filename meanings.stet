@@ -2,8 +2,36 @@
 
 import cursor/low_bits { number_at }
 
+import ./layouts { PointerWidth }
+import ./loads { Target }
 import ./memories { Memory }
 import ./scalars { Reading, Scalar }
+
+// A root record, and the memory that it's in.
+pub spec data Root { memory: Memory, pointer_width: PointerWidth, address: u64 }
+
+// The reading for a path, which is none if its field is absent.
+pub spec fn Root.reading_of(self, target: Target?) -> Reading {
+  Target { location, expected } = target else return :absent
+  cursor = @record_behind(location.pointers)
+  :pointer(record) = cursor else return cursor
+  field_in(@memory, record, location.bit_offset, location.scalar, expected)
+}
+
+// A pointer to the record at the end of some pointers, or else why that can't be reached.
+pub spec fn Root.record_behind(self, pointers: [Size]) -> Reading {
+  claim result is (:pointer(_) | :null_pointer | :unreadable)
+
+  last = pointers.last() else return :pointer(@address)
+  cursor = @record_behind(pointers[..pointers.size - 1])
+  :pointer(record) = cursor else return cursor
+  pointer_in(@memory, record, last, @pointer_width)
+}
+
+pub spec fn pointer_in(memory: Memory, record: u64, offset: Int, width: Int) -> Reading {
+  address = bits_in(memory, record, 8 * offset, width) else return :unreadable
+  if address == 0 { :null_pointer } else { :pointer(address) }
+}
 
 // A field's bits, taken one at a time, or none unless all of them are in the memory.
 pub spec fn bits_in(memory: Memory, record: u64, bit_offset: Int, width: Int) -> u64? {

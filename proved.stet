@@ -1,6 +1,37 @@
-// Code that a caller might write, with the claims that the package lets it prove.
+// Laws about the whole package, and code that a caller might write, with the claims it can prove.
 
+import ./meanings { Root }
 import ./probes { Binding, Memory, Reading }
+import ./traces { loaded }
+
+// Following a group's pointers, and then making one of its loads, gives what read does.
+pub proof fn groups_give_the_readings(binding: Binding, memory: Memory, address: u64) {
+  spec root = Root { memory, pointer_width: binding.pointer_width, address }
+  spec readings = binding.read(memory, address)
+  claim every group in binding.groups {
+    every load in group.loads {
+      identical(readings[load.slot], loaded(memory, root.record_behind(group.pointers), load))
+    }
+  }
+}
+
+// Whatever is in the memory, a field that's there never reads as absent, and nothing but a pointer
+// reads as an address, although its slot may have been a cursor.
+pub proof fn no_reading_misleads(binding: Binding, memory: Memory, address: u64, slot: Size) {
+  require slot < binding.size
+
+  spec reading = binding.read(memory, address)[slot]
+  claim (reading is :absent) == binding.absent_slots.has(slot)
+  claim if binding.targets[slot] is some(target) {
+    match reading {
+      :signed(_) => target.expected is :signed(_)
+      :unsigned(_) => target.expected is :unsigned(_)
+      :float(_) => target.expected is (:float32 | :float64)
+      :pointer(_) => target.expected is :pointer(_)
+      else => true
+    }
+  }
+}
 
 // A caller can index by any slot in a binding's public lists.
 pub fn mark_slots(binding: Binding, edit is_present: [Bool]) {
