@@ -91,9 +91,7 @@ internal fn flatten(targets: [Target?], pointer_width: PointerWidth) -> Binding 
 
 // Each reading is of its own path's field, in the root record at an address.
 pub spec fn Binding.is_read(self, memory: Memory, address: u64, readings: [Reading]) -> Bool {
-  root = Root { memory, pointer_width: @pointer_width, address }
-  readings.size == @size
-    and every slot in 0..@size { identical(readings[slot], root.reading_of(@targets[slot])) }
+  Root { memory, pointer_width: @pointer_width, address }.reads_as(@targets, readings)
 }
 
 // Reads the root record at an address, and returns a reading for each path, in the probe's order.
@@ -187,7 +185,9 @@ pub fn Binding.read_each<E>(
     var block = Block.new(@size)
     for address in addresses[..block_size] { @prefetch_root(memory, address) }
     for start in 0..in_blocks by block_size {
-      block.read(@plan, @pointer_width, memory, addresses[start..start + block_size])
+      invariant block.is_ready_for(@targets)
+
+      block.read(@plan, @pointer_width, memory, addresses[start..start + block_size], @targets)
 
       // The next block's records come into the cache while the caller works.
       for lane in 0..block_size {

@@ -10,6 +10,12 @@ import ./scalars { Reading, Scalar }
 // A root record, and the memory that it's in.
 pub spec data Root { memory: Memory, pointer_width: PointerWidth, address: u64 }
 
+// There's a reading for each path, and it's that path's own.
+pub spec fn Root.reads_as(self, targets: [Target?], readings: [Reading]) -> Bool {
+  readings.size == targets.size
+    and every slot, target in targets { identical(readings[slot], @reading_of(target)) }
+}
+
 // The reading for a path, which is none if its field is absent.
 pub spec fn Root.reading_of(self, target: Target?) -> Reading {
   Target { location, expected } = target else return :absent

@@ -113,9 +113,9 @@ pub spec fn Trace.due(self, root: Root, slot: Int, stage: Stage) -> Reading {
 }
 
 // What a hop gives at a cursor. One that isn't a pointer says why its record can't be reached.
-pub spec fn hopped(root: Root, cursor: Reading, offset: Int) -> Reading {
+pub spec fn hopped(memory: Memory, width: Int, cursor: Reading, offset: Int) -> Reading {
   :pointer(record) = cursor else return cursor
-  pointer_in(root.memory, record, offset, root.pointer_width)
+  pointer_in(memory, record, offset, width)
 }
 
 pub spec fn loaded(memory: Memory, cursor: Reading, load: Load) -> Reading {
@@ -131,7 +131,10 @@ pub proof fn hop_is_right(trace: Trace, root: Root, source: Stage, depth: Size, 
     stage_after_hop(source, trace.targets[hop.from], trace.targets[hop.to], depth, hop.offset)
   spec cursor = trace.due(root, hop.from, source)
   claim if stage is not :unknown {
-    identical(trace.due(root, hop.to, stage), hopped(root, cursor, hop.offset))
+    identical(
+      trace.due(root, hop.to, stage),
+      hopped(root.memory, root.pointer_width, cursor, hop.offset),
+    )
   }
 
   unfold trace.due(root, hop.from, source)
