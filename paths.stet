@@ -13,8 +13,9 @@ BadSyntax is Shown {
 // Anything else can be in a name, since the inspected program may be in any language.
 const name_endings = ascii_set(".->[] \t\r\n")
 
-// The result always begins with a field.
 pub fn parse(path: Str) -> List<Step> fails BadSyntax {
+  claim if succeeds { result.first() is some(:field(_)) }
+
   var steps = List<Step>(), rest = path
   loop {
     decreases rest.size

@@ -9,6 +9,7 @@ import ./memories
 import ./paths { Step }
 import ./scalars { scalar_of }
 import ./search { Candidates, Outcome }
+import ./spots { Spot, root_spot, spots_after }
 
 pub type Layout = layouts.Layout
 pub type Record = layouts.Record
@@ -87,14 +88,20 @@ Refusal is Shown {
 // Paths that have been checked against the types that they were written for.
 pub type Probe { root: Text, root_aliases: List<Text>, queries: List<Query> }
 
-// A path and its alternatives. The legs are in order of where they start.
-data Query { path: Text, is_optional: Bool, step_count: Size, legs: List<Leg>, expected: Scalar }
+// A path and its alternatives.
+type Query { path: Text, is_optional: Bool, step_count: Size, legs: List<Leg>, expected: Scalar }
+  claim every leg in @legs { leg.from < leg.to <= @step_count }
+  // The legs are in order of where they start.
+  claim every later in 0..@legs.size {
+    every at in 0..later { @legs[at].from <= @legs[later].from }
+  }
 
 // One way to cover the steps from..to of a path.
 data Leg { from: Size, to: Size, steps: List<Step> }
 
 // A field's alias, once it has been parsed.
-data Rewrite { record: Text, original: List<Step>, replacement: List<Step> }
+type Rewrite { record: Text, original: List<Step>, replacement: List<Step> }
+  claim not @original.is_empty()
 
 // Only the names and types in `expected` matter, and not its offsets.
 pub fn Probe.new(expected: Layout, root: Str, requests: [Request], aliases: [Alias] = []) -> Probe
@@ -129,9 +136,13 @@ fn Query.new(expected: Layout, root: Str, request: Request, rewrites: [Rewrite])
   steps = parse(path)
   var candidates = Candidates.at_root(root), legs = List<Leg>()
   for from, step in steps {
+    invariant every leg in legs { leg.from < from and leg.from < leg.to <= steps.size }
+
     legs.push(Leg { from, to: from + 1, steps: [step] })
     types = candidates.types()
     for rewrite in rewrites {
+      invariant every leg in legs { leg.from <= from and leg.from < leg.to <= steps.size }
+
       is_in_record = types.any(type => type is :record(name) and name == rewrite.record)
       if is_in_record and steps[from..].first_items(rewrite.original.size) == rewrite.original {
         legs.push(Leg { from, to: from + rewrite.original.size, steps: rewrite.replacement })
@@ -166,13 +177,64 @@ fn only_type(candidates: Candidates, path: Str) -> Type fails BadProbe {
 
 // Finds each path in the running version. It fails at the first one that can't be bound.
 pub fn Probe.bind(self, running: Layout) -> Binding fails Refusal {
+  claim if succeeds {
+    @root_in(running) returns root
+      and result.pointer_width == running.pointer_width
+      and result.size == @queries.size
+      and every slot, query in @queries { query.allows(running, root, result.targets[slot]) }
+  }
+
+  // It only refuses if it has to.
+  claim if fails and @root_in(running) returns root {
+    any query in @queries { not query.can_bind(running, root) }
+  }
+
   root = @root_in(running)
-  targets = @queries.map(query => query.target(query.search(running, root)))
+  var targets = List<Target?>()
+  for slot, query in @queries {
+    invariant targets.size == slot
+      and every done in 0..slot { @queries[done].allows(running, root, targets[done]) }
+
+    targets.push(query.target(query.search(running, root)))
+  }
+
   bindings.flatten(targets, running.pointer_width)
+}
+
+// Every spot of the expected kind is at the target, and there is one. Or else the path is optional,
+// and leads nowhere at all.
+spec fn Query.allows(self, running: Layout, root: Text, target: Target?) -> Bool {
+  spots = @spots(running, root, @step_count, @legs.size)
+  Target { location, expected } = target else return @is_optional and spots.is_empty()
+  expected == @expected and Outcome.found(location).is_right_for(running, @expected.kind(), spots)
+}
+
+spec fn Query.can_bind(self, running: Layout, root: Text) -> Bool {
+  any target: Target? { @allows(running, root, target) }
+}
+
+// Everywhere that the first n steps could lead, by any mix of names, if they end with one of the
+// first `count` legs.
+spec fn Query.spots(self, running: Layout, root: Text, n: Int, count: Int) -> [Spot?] {
+  require 0 <= n, 0 <= count <= @legs.size
+  decreases (n, count)
+
+  if n == 0 { return [some(root_spot(root))] }
+  if count == 0 { return [] }
+  leg = @legs[count - 1]
+  earlier = @spots(running, root, n, count - 1)
+  if leg.to != n { return earlier }
+  earlier + spots_after(running, @spots(running, root, leg.from, @legs.size), leg.steps)
 }
 
 // The root is chosen once, or two paths could read the same bytes as two different records.
 fn Probe.root_in(self, running: Layout) -> Text fails Refusal {
+  claim if succeeds {
+    (result == @root or @root_aliases.has(result)) and every name in [@root] + @root_aliases {
+      if running.has_record(name) { name == result }
+    }
+  }
+
   match ([@root] + @root_aliases).filter(name => running.has_record(name)) {
     [] => @root  // Every path will be missing.
     [only] => only
@@ -181,10 +243,23 @@ fn Probe.root_in(self, running: Layout) -> Text fails Refusal {
 }
 
 fn Query.search(self, running: Layout, root: Str) -> Outcome {
+  claim result.is_right_for(
+    running,
+    @expected.kind(),
+    @spots(running, root, @step_count, @legs.size),
+  )
+
   // reached[n] has the places that the first n steps could mean, by any mix of names.
   var reached = List.filled(@step_count + 1, Candidates.empty())
   reached[0] = Candidates.at_root(root)
-  for leg in @legs {
+  for at, leg in @legs {
+    invariant every n, candidates in reached { candidates.spots == @spots(running, root, n, at) }
+
+    // No later leg ends where this one starts.
+    prove every count in at..@legs.size + 1 {
+      @spots(running, root, leg.from, count) == reached[leg.from].spots
+    }
+
     arrivals = reached[leg.from].after(running, leg.steps)
     reached[leg.to].merge(arrivals)
   }
@@ -194,6 +269,7 @@ fn Query.search(self, running: Layout, root: Str) -> Outcome {
 
 // Returns none if the field should read as absent.
 fn Query.target(self, outcome: Outcome) -> Target? fails Refusal {
+  proved require if outcome is :found(location) { location.scalar.kind() == @expected.kind() }
   claim succeeds == (outcome is :found(_) or (outcome is :missing and @is_optional))
   claim if succeeds { (result is none) == (outcome is :missing) }
 

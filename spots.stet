@@ -1,0 +1,67 @@
+// Everywhere that a path could lead, with nothing left out to save time. The claims about the
+// search use these words, and none of this is ever run.
+
+import ./layouts { Layout, Type }
+import ./paths { Step }
+import ./scalars { Kind, scalar_of }
+import ./search { Location }
+
+// Where some steps lead. A `Spot?` is none if one of them met a field of the wrong kind.
+pub spec data Spot { pointers: List<Int>, bit_offset: Int, type: Type }
+
+pub spec fn root_spot(record: Text) -> Spot {
+  Spot { pointers: [], bit_offset: 0, type: :record(record) }
+}
+
+pub spec fn spots_after(layout: Layout, from: [Spot?], steps: [Step]) -> [Spot?] {
+  last = steps.last() else return from
+  spots_after(layout, from, steps[..steps.size - 1])
+    .flat_map(spot => next_spots(layout, spot, last))
+}
+
+pub spec fn next_spots(layout: Layout, from: Spot?, step: Step) -> [Spot?] {
+  start = from else return [none]
+  if not suits(step, start.type) { return [none] }
+  parts(layout, start.type, step).map(part => some(arrival(start, step, part)))
+}
+
+pub spec fn suits(step: Step, type: Type) -> Bool {
+  (step, type) is ((:field(_), :record(_)) | (:index(_), :array(_, _)) | (:follow, :pointer(_)))
+}
+
+pub spec data Part { bit_offset: Int, type: Type }
+
+// The parts of a value, or of what it points to, that a step names.
+pub spec fn parts(layout: Layout, type: Type, step: Step) -> [Part] {
+  match (step, type) {
+    (:field(name), :record(record)) => layout.fields_named(record, name)
+      .map(field => Part { bit_offset: field.bit_offset, type: field.type })
+    (:index(index), :array(element, count)) if index < count => [
+      Part { bit_offset: index * layout.bit_size(element), type: element },
+    ]
+    (:follow, :pointer(record)) => [Part { bit_offset: 0, type: :record(record) }]
+    else => []
+  }
+}
+
+pub spec fn arrival(from: Spot, step: Step, part: Part) -> Spot {
+  if step is :follow {
+    Spot {
+      pointers: from.pointers + [from.bit_offset / 8],
+      bit_offset: part.bit_offset,
+      type: part.type,
+    }
+  } else {
+    Spot { pointers: from.pointers, bit_offset: from.bit_offset + part.bit_offset, type: part.type }
+  }
+}
+
+pub spec fn Spot.has_kind(self, layout: Layout, kind: Kind) -> Bool {
+  scalar_of(@type, layout.pointer_width) is some(scalar) and scalar.kind() == kind
+}
+
+pub spec fn Spot.is_at(self, layout: Layout, location: Location) -> Bool {
+  @pointers == location.pointers
+    and @bit_offset == location.bit_offset
+    and scalar_of(@type, layout.pointer_width) == location.scalar
+}
