@@ -76,17 +76,14 @@ internal fn flatten(targets: [Target?], pointer_width: PointerWidth) -> Binding 
   }
 
   plan = Plan.new(groups)
-  if not stages.check(plan, targets) { panic("the planner gave a slot the wrong steps") }
+  size = targets.size
 
-  // allow(slow-guard): the slots are checked once here, so that reading never has to check them.
-  Binding {
-    size: targets.size,
-    groups,
-    absent_slots,
-    pointer_width,
-    plan,
-    targets: proof_only(targets),
-  }
+  // The slots are checked once here, so that neither reading nor a caller has to check them.
+  is_right = groups.all(group => group.loads.all(load => load.slot < size))
+    and plan.fits(size)
+    and stages.check(plan, targets)
+  if not is_right { panic("a slot was given the wrong steps") }
+  Binding { size, groups, absent_slots, pointer_width, plan, targets: proof_only(targets) }
 }
 
 // Each reading is of its own path's field, in the root record at an address.

@@ -80,7 +80,7 @@ pub fn Block.read(
   targets: ProofOnly<List<Target?>>,
 ) {
   spec trace = Trace { plan, targets }
-  require roots.size == block_size
+  require roots.size == block_size, plan.fits(@size)
   proved require trace.is_sound() and @is_ready_for(targets)
   claim never allocates
   claim @is_ready_for(targets)
@@ -115,7 +115,8 @@ fn Block.run(
   depth: Size,
 ) {
   spec trace = batch.trace
-  proved require level.fits(@size) and trace.targets.size == @size
+  require level.fits(@size)
+  proved require trace.targets.size == @size
   proved require depth <= trace.plan.deeper.size and level == trace.level(depth)
   proved require batch.width == width and identical(batch.memory, window.memory)
   proved require batch.has_cursors(trace.before_level(depth), @cursors, window)

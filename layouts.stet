@@ -6,6 +6,7 @@ import ./shelves { Shelf }
 
 pub type Width = Int where 1 <= it <= 64  // In bits.
 pub type PointerWidth = Int where it == 32 or it == 64
+pub type BitOffset = Int where 0 <= it <= 8 << 56  // No record is larger than a Size.
 
 // Describe a boolean, a character or an enum as the integer that stores it.
 pub type Type =
@@ -84,7 +85,8 @@ internal fn Layout.has_record(self, name: Str) -> Bool { @sizes.has(name) }
 // Returns every field of that name in a record, or in the anonymous records inside it.
 internal fn Layout.fields_named(self, record: Str, name: Str) -> List<Field> {
   position = @sizes.position(record) else return []
-  @shelves[position / shelf_size].fields_named(position % shelf_size, name)
+  shelf = @shelves.get(position / shelf_size) else panic("Layout.new shelved every record")
+  shelf.fields_named(position % shelf_size, name)
 }
 
 // Returns how many bits a field's type, or a part of it, takes up.
@@ -95,12 +97,20 @@ internal fn Layout.bit_size(self, type: Type) -> Int {
 // Checks each field, and lifts those of anonymous records, at any depth, into the record that
 // encloses them.
 fn Layout.shelve(self, records: [Record]) -> Shelf {
-  var shelf = Shelf.new(usual_member_size * records.sum(record => record.members.size))
-  var pending = List<(Int, [Member])>()
+  claim terminates
+
+  room = records.sum(record => usual_member_size * i128(record.members.size))
+  var shelf = Shelf.new(Size.of(room) else out_of_memory())
+  var pending = List<(Size, [Member])>()
   for record in records {
     pending.push((0, record.members[..]))
     while pending.pop() is some((start, members)) {
-      for member in members {
+      decreases pending.sum(each => weight(each.1))
+
+      spec rest = pending.sum(each => weight(each.1))
+      for at, member in members {
+        invariant pending.sum(each => weight(each.1)) < rest + weight(members[..at])
+
         match member {
           :field(name, offset, type) =>
             @add_field(edit shelf, record, name, 8 * (start + offset), type)
@@ -129,6 +139,13 @@ fn Layout.shelve(self, records: [Record]) -> Shelf {
   shelf
 }
 
+// One more than the number of anonymous records among some members, at any depth.
+spec fn weight(members: [Member]) -> Int {
+  claim result > 0
+
+  1 + members.sum(member => if member is :anonymous(_, inner) { weight(inner) } else { 0 })
+}
+
 const usual_member_size = 24  // The bytes that a shelf sets aside for each member, as a guess.
 
 // A field that went past the end of its record would be read from whatever comes next in memory.
@@ -140,6 +157,8 @@ inline fn Layout.add_field(
   bit_offset: Int,
   type: Type,
 ) {
+  require bit_offset >= 0
+
   bit_size = @checked_bit_size(type) catch flaw {
     fail BadLayout { record: record.name, field: name, flaw }
   }

@@ -1,6 +1,7 @@
 // The lists of offsets and loads that paths are bound to.
 
 import ./decoders { Decoder }
+import ./layouts { BitOffset, Width }
 import ./meanings { field_in }
 import ./memories { Memory }
 import ./scalars { Reading, Scalar }
@@ -62,7 +63,7 @@ internal fn Load.is_for(self, target: Target, pointers: [Size]) -> Bool {
 }
 
 // An aligned word is best, since it doesn't reach into a cache line that the field isn't in.
-fn word_around(bit_offset: Int, width: Int) -> Word {
+fn word_around(bit_offset: BitOffset, width: Width) -> Word {
   if bit_offset % 64 + width <= 64 {
     Word { offset: bit_offset / 64 * 8, shift: bit_offset % 64 }
   } else if bit_offset % 8 + width <= 64 {

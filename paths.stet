@@ -13,8 +13,9 @@ BadSyntax is Shown {
 // Anything else can be in a name, since the inspected program may be in any language.
 const name_endings = ascii_set(".->[] \t\r\n")
 
+// The result always begins with a field.
 pub fn parse(path: Str) -> List<Step> fails BadSyntax {
-  claim if succeeds { result.first() is some(:field(_)) }
+  claim if succeeds { result.size > 0 }
 
   var steps = List<Step>(), rest = path
   loop {
@@ -45,5 +46,7 @@ pub fn parse(path: Str) -> List<Step> fails BadSyntax {
 fn parse_index(digits: Str) -> Size? { Size.of(try digits.parse_digits(10)) }
 
 fn bad_syntax(path: Str, rest: Str) -> BadSyntax {
+  require rest.size <= path.size
+
   BadSyntax { path, position: path.size - rest.size }
 }

@@ -56,6 +56,10 @@ pub fn Plan.new(groups: [Group]) -> Plan {
     if node.depth == 0 { continue }
 
     var lines = lines_of(node.offsets)
+    if lines.is_empty() {
+      panic("a group has a load, so something is read in every record")
+    }
+
     first_line = lines.remove(0)
     (from, to) = (cursors[node.parent], cursors[n])
     hop = Hop { from, to, offset: node.pointer, first_line, other_lines: lines }
@@ -69,12 +73,26 @@ pub fn Plan.new(groups: [Group]) -> Plan {
   Plan { root_lines, root_cursor: cursors[0], root, deeper: levels }
 }
 
+// Every parent is a node, and the root's height covers every depth.
+fn is_tree(nodes: [Node]) -> Bool {
+  nodes.size > 0 and nodes.all(node => node.parent < nodes.size and node.depth <= nodes[0].height)
+}
+
 // The first node is the root.
 fn tree_of(groups: [Group]) -> List<Node> {
+  claim is_tree(result)
+
   var nodes: List<Node> = [Node {}], children = Map<(Size, Size), Size>()
   for group in groups {
+    invariant is_tree(nodes) and every _, child in children { child < nodes.size }
+
     var at: Size = 0
     for depth, pointer in group.pointers {
+      invariant is_tree(nodes)
+        and at < nodes.size
+        and every _, child in children { child < nodes.size }
+      invariant if depth == 0 { at == 0 } else { group.pointers.size <= nodes[0].height }
+
       nodes[at].height = max(nodes[at].height, group.pointers.size - depth)
       child = children.get_or_insert((at, pointer), nodes.size)
       if child == nodes.size {
@@ -86,7 +104,7 @@ fn tree_of(groups: [Group]) -> List<Node> {
     }
 
     nodes[at].loads = group.loads
-    for load in group.loads { nodes[at].offsets.push(load.word.offset) }
+    nodes[at].offsets.append(group.loads.map(load => load.word.offset))
   }
 
   nodes
@@ -95,6 +113,9 @@ fn tree_of(groups: [Group]) -> List<Node> {
 // A node's cursor is the slot that its last step writes. That's its last load's, or if it has no
 // loads, the cursor of its last child in the order.
 fn cursors_of(nodes: [Node], order: [Int]) -> List<Size> {
+  proved require is_tree(nodes), every n in order { 0 <= n < nodes.size }
+  claim result.size == nodes.size
+
   var cursors = nodes.map(node => node.loads.last()?.slot)
   for n in reverse order {
     parent = nodes[n].parent

@@ -2,6 +2,8 @@
 
 pub module
 
+must only panic explicitly
+
 import ./bindings
 import ./layouts
 import ./loads { Target }
@@ -9,7 +11,9 @@ import ./memories
 import ./paths { Step }
 import ./scalars { scalar_of }
 import ./search { Candidates, Outcome }
-import ./spots { Spot, root_spot, spots_after }
+import ./spots { Spots, root_spot }
+
+pub type BitOffset = layouts.BitOffset
 
 pub type Layout = layouts.Layout
 pub type Record = layouts.Record
@@ -90,7 +94,7 @@ pub type Probe { root: Text, root_aliases: List<Text>, queries: List<Query> }
 
 // A path and its alternatives.
 type Query { path: Text, is_optional: Bool, step_count: Size, legs: List<Leg>, expected: Scalar }
-  claim every leg in @legs { leg.from < leg.to <= @step_count }
+  where every leg in legs { leg.from < leg.to <= step_count }
   // The legs are in order of where they start.
   claim every later in 0..@legs.size {
     every at in 0..later { @legs[at].from <= @legs[later].from }
@@ -101,11 +105,13 @@ data Leg { from: Size, to: Size, steps: List<Step> }
 
 // A field's alias, once it has been parsed.
 type Rewrite { record: Text, original: List<Step>, replacement: List<Step> }
-  claim not @original.is_empty()
+  where not original.is_empty()
 
 // Only the names and types in `expected` matter, and not its offsets.
 pub fn Probe.new(expected: Layout, root: Str, requests: [Request], aliases: [Alias] = []) -> Probe
     fails BadProbe {
+  claim terminates
+
   if not expected.has_record(root) { fail :unknown_record(root) }
 
   var root_aliases = List<Text>(), rewrites = List<Rewrite>()
@@ -177,6 +183,7 @@ fn only_type(candidates: Candidates, path: Str) -> Type fails BadProbe {
 
 // Finds each path in the running version. It fails at the first one that can't be bound.
 pub fn Probe.bind(self, running: Layout) -> Binding fails Refusal {
+  claim terminates
   claim if succeeds {
     @root_in(running) returns root
       and result.pointer_width == running.pointer_width
@@ -204,7 +211,7 @@ pub fn Probe.bind(self, running: Layout) -> Binding fails Refusal {
 // Every spot of the expected kind is at the target, and there is one. Or else the path is optional,
 // and leads nowhere at all.
 spec fn Query.allows(self, running: Layout, root: Text, target: Target?) -> Bool {
-  spots = @spots(running, root, @step_count, @legs.size)
+  spots = @spots(running, root, @step_count, @legs.size).all
   Target { location, expected } = target else return @is_optional and spots.is_empty()
   expected == @expected and Outcome.found(location).is_right_for(running, @expected.kind(), spots)
 }
@@ -215,16 +222,18 @@ spec fn Query.can_bind(self, running: Layout, root: Text) -> Bool {
 
 // Everywhere that the first n steps could lead, by any mix of names, if they end with one of the
 // first `count` legs.
-spec fn Query.spots(self, running: Layout, root: Text, n: Int, count: Int) -> [Spot?] {
+spec fn Query.spots(self, running: Layout, root: Text, n: Int, count: Int) -> Spots {
   require 0 <= n, 0 <= count <= @legs.size
   decreases (n, count)
 
-  if n == 0 { return [some(root_spot(root))] }
-  if count == 0 { return [] }
+  if n == 0 { return Spots { all: [root_spot(root)] } }
+  if count == 0 { return Spots { all: [] } }
   leg = @legs[count - 1]
   earlier = @spots(running, root, n, count - 1)
   if leg.to != n { return earlier }
-  earlier + spots_after(running, @spots(running, root, leg.from, @legs.size), leg.steps)
+  Spots {
+    all: earlier.all + @spots(running, root, leg.from, @legs.size).after(running, leg.steps).all,
+  }
 }
 
 // The root is chosen once, or two paths could read the same bytes as two different records.
@@ -243,21 +252,22 @@ fn Probe.root_in(self, running: Layout) -> Text fails Refusal {
 }
 
 fn Query.search(self, running: Layout, root: Str) -> Outcome {
+  claim if result is :found(location) { location.scalar.kind() == @expected.kind() }
   claim result.is_right_for(
     running,
     @expected.kind(),
-    @spots(running, root, @step_count, @legs.size),
+    @spots(running, root, @step_count, @legs.size).all,
   )
 
   // reached[n] has the places that the first n steps could mean, by any mix of names.
   var reached = List.filled(@step_count + 1, Candidates.empty())
   reached[0] = Candidates.at_root(root)
   for at, leg in @legs {
-    invariant every n, candidates in reached { candidates.spots == @spots(running, root, n, at) }
+    invariant every n, candidates in reached { candidates.stands_for(@spots(running, root, n, at)) }
 
     // No later leg ends where this one starts.
     prove every count in at..@legs.size + 1 {
-      @spots(running, root, leg.from, count) == reached[leg.from].spots
+      @spots(running, root, leg.from, count) == @spots(running, root, leg.from, at)
     }
 
     arrivals = reached[leg.from].after(running, leg.steps)
@@ -269,7 +279,7 @@ fn Query.search(self, running: Layout, root: Str) -> Outcome {
 
 // Returns none if the field should read as absent.
 fn Query.target(self, outcome: Outcome) -> Target? fails Refusal {
-  proved require if outcome is :found(location) { location.scalar.kind() == @expected.kind() }
+  require if outcome is :found(location) { location.scalar.kind() == @expected.kind() }
   claim succeeds == (outcome is :found(_) or (outcome is :missing and @is_optional))
   claim if succeeds { (result is none) == (outcome is :missing) }
 

@@ -67,5 +67,5 @@ internal fn Scalar.lowest(self) -> i128 {
 }
 
 internal fn Scalar.highest(self) -> i128 {
-  (i128(1) << if self is :signed(width) { width - 1 } else { @width() }) - 1
+  if self is :signed(width) { (i128(1) << (width - 1)) - 1 } else { (i128(1) << @width()) - 1 }
 }

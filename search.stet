@@ -2,14 +2,14 @@
 
 part proofs/search
 
-import ./layouts { Layout, Type }
+import ./layouts { BitOffset, Layout, Type }
 import ./paths { Step }
 import ./scalars { Kind, Scalar, scalar_of }
-import ./spots { Spot, arrival, next_spots, parts, root_spot, spots_after, suits }
+import ./spots { Spot, Spots, arrival, next_spots, parts, root_spot, suits }
 
 // To reach a field, start at the root record and follow the pointer at each of these byte offsets
 // in turn. The field's own offset counts from where the last of them points.
-pub data Location { pointers: List<Size>, bit_offset: Int, scalar: Scalar }
+pub data Location { pointers: List<Size>, bit_offset: BitOffset, scalar: Scalar }
 
 Location is Shown {
   fn text(self) -> Text {
@@ -20,12 +20,43 @@ Location is Shown {
 }
 
 // Where a part of a path leads.
-data Place { pointers: List<Size>, bit_offset: Int, type: Type }
+data Place { pointers: List<Size>, bit_offset: BitOffset, type: Type }
+
+inline fn Place.part(self, offset: i128, type: Type) -> Place {
+  bit_offset = BitOffset.of(@bit_offset + offset) else panic("each field is inside its record")
+  Place { pointers: @pointers, bit_offset, type }
+}
 
 // The places that the steps so far could mean. A step that's ambiguous isn't an error yet, since
-// the rest of the path may only match in one of them. `spots` has them all, but only for proofs.
-pub type Candidates { kept: Sample, pub readonly spots: ProofOnly<List<Spot?>> }
-  claim @kept.stands_for(@spots)
+// the rest of the path may only match in one of them.
+pub type Candidates { places: Map<Type, List<Place>> = Map(), saw_wrong_kind: Bool = false }
+  claim every type, places in @places {
+    0 < places.size <= 2
+      and (every place in places { place.type == type })
+      and (places.size < 2 or places[0] != places[1])
+  }
+
+spec fn Place.spot(self) -> Spot {
+  Spot { pointers: @pointers, bit_offset: @bit_offset, type: @type }
+}
+
+pub spec fn Candidates.has(self, spot: Spot?) -> Bool {
+  wanted = spot else return @saw_wrong_kind
+  @places.get(wanted.type) is some(places) and any place in places { place.spot() == wanted }
+}
+
+// A spot is covered if it's kept, or if two others of its type are.
+pub spec fn Candidates.covers(self, spot: Spot?) -> Bool {
+  @has(spot)
+    or (spot is some(wanted) and @places.get(wanted.type) is some(places) and places.size == 2)
+}
+
+// The candidates are some of these spots, and cover the rest.
+pub spec fn Candidates.stands_for(self, spots: Spots) -> Bool {
+  (every spot in spots.all { @covers(spot) }) and every spot: Spot? {
+    if @has(spot) { spots.all.has(spot) }
+  }
+}
 
 pub type Outcome = found(Location) | ambiguous(Location, Location) | wrong_kind | missing
 
@@ -50,60 +81,61 @@ spec fn is_among(layout: Layout, kind: Kind, location: Location, spots: [Spot?])
 }
 
 pub fn Candidates.empty() -> Candidates {
-  claim result.spots.is_empty()
+  claim result.stands_for(Spots { all: [] })
 
-  Candidates { kept: Sample {}, spots: proof_only([]) }
+  Candidates {}
 }
 
 pub fn Candidates.at_root(record: Str) -> Candidates {
-  claim result.spots == [some(root_spot(record))]
+  claim result.stands_for(Spots { all: [root_spot(record)] })
 
-  var kept = Sample {}
-  kept.add(Place { pointers: [], bit_offset: 0, type: :record(record) })
-  Candidates { kept, spots: proof_only([some(root_spot(record))]) }
-}
-
-pub fn Candidates.merge(edit self, other: Candidates) {
-  claim @spots == old @spots + other.spots
-
-  @kept.merge(other.kept)
-  @spots = proof_only(@spots + other.spots)
+  var candidates = Candidates {}
+  candidates.add(Place { pointers: [], bit_offset: 0, type: :record(record) })
+  candidates
 }
 
 pub fn Candidates.after(self, layout: Layout, steps: [Step]) -> Candidates {
-  claim result.spots == spots_after(layout, @spots, steps)
-
-  var kept = copy @kept
-  for at, step in steps {
-    invariant kept.stands_for(spots_after(layout, @spots, steps[..at]))
-
-    kept = kept.after(layout, step)
+  claim every spots: Spots {
+    if @stands_for(spots) { result.stands_for(spots.after(layout, steps)) }
   }
 
-  Candidates { kept, spots: proof_only(spots_after(layout, @spots, steps)) }
+  var current = copy self
+  for at, step in steps {
+    invariant every spots: Spots {
+      if @stands_for(spots) { current.stands_for(spots.after(layout, steps[..at])) }
+    }
+
+    current = current.after_step(layout, step)
+  }
+
+  current
 }
 
 // Returns the type of each candidate. It has more than one item if there's more than one candidate.
-pub fn Candidates.types(self) -> List<Type> { @kept.all_places().map(place => place.type) }
+pub fn Candidates.types(self) -> List<Type> { @all_places().map(place => place.type) }
 
 // Ends the search, for a path that should lead to a value of this kind.
 pub fn Candidates.outcome(self, layout: Layout, kind: Kind) -> Outcome {
-  claim result.is_right_for(layout, kind, @spots)
+  claim if result is :found(location) { location.scalar.kind() == kind }
+  claim every spots: Spots {
+    if @stands_for(spots) { result.is_right_for(layout, kind, spots.all) }
+  }
 
-  var matches = List<Location>(), saw_wrong_kind = @kept.saw_wrong_kind
-  places = @kept.all_places()
-  prove @kept.has(none) == saw_wrong_kind
+  var matches = List<Location>(), saw_wrong_kind = @saw_wrong_kind
+  places = @all_places()
   for at, place in places {
-    invariant every location in matches { is_among(layout, kind, location, @spots) }
-    invariant if saw_wrong_kind { not @spots.is_empty() }
-    invariant saw_wrong_kind or (not @kept.saw_wrong_kind and matches.size == at)
+    invariant every location in matches {
+      location.scalar.kind() == kind and any done in places { done.spot().is_at(layout, location) }
+    }
+
+    invariant if saw_wrong_kind { @saw_wrong_kind or at > 0 }
+    invariant saw_wrong_kind or (not @saw_wrong_kind and matches.size == at)
     invariant every done in places[..at] {
       if done.spot().has_kind(layout, kind) {
         any location in matches { done.spot().is_at(layout, location) }
       }
     }
 
-    prove @spots.has(place.spot())
     if scalar_of(place.type, layout.pointer_width) is some(scalar) and scalar.kind() == kind {
       matches.push(Location { pointers: place.pointers, bit_offset: place.bit_offset, scalar })
     } else {
@@ -112,16 +144,23 @@ pub fn Candidates.outcome(self, layout: Layout, kind: Kind) -> Outcome {
   }
 
   // If a match was dropped, two others were kept, and they differ.
-  prove every each in @spots {
-    if each is some(spot) and spot.has_kind(layout, kind) {
+  prove every spot: Spot {
+    if @covers(spot) and spot.has_kind(layout, kind) {
       (any location in matches { spot.is_at(layout, location) }) or any one in matches {
         any other in matches { one != other }
       }
     }
   } by {
-    if each is some(spot) and @kept.places.get(spot.type) is some(two) and two.size == 2 {
+    if @places.get(spot.type) is some(two) and two.size == 2 {
       prove places.has(two[0]) and places.has(two[1])
       prove two[0].spot().has_kind(layout, kind) and two[1].spot().has_kind(layout, kind)
+    }
+  }
+
+  prove @has(none) == @saw_wrong_kind and if places.size > 0 { @has(places[0].spot()) }
+  prove every spots: Spots {
+    if @stands_for(spots) {
+      every location in matches { is_among(layout, kind, location, spots.all) }
     }
   }
 
@@ -140,16 +179,8 @@ fn choose(matches: [Location], saw_wrong_kind: Bool) -> Outcome {
   :ambiguous(first, other)
 }
 
-// Two places of a type are enough to keep, and keeping them all could take exponential time. A
-// sample *covers* a spot if it has that spot, or two others of its type.
-type Sample { places: Map<Type, List<Place>> = Map(), saw_wrong_kind: Bool = false }
-  claim every type, places in @places {
-    0 < places.size <= 2
-      and (every place in places { place.type == type })
-      and (places.size < 2 or places[0] != places[1])
-  }
-
-fn Sample.add(edit self, take place: Place) {
+// Two places of a type are enough to keep, and keeping them all could take exponential time.
+fn Candidates.add(edit self, take place: Place) {
   claim @covers(place.spot())
   claim every spot: Spot? {
     if (old self).covers(spot) { @covers(spot) }
@@ -163,7 +194,7 @@ fn Sample.add(edit self, take place: Place) {
   if same_type.size < 2 { same_type.push_unique(place) }
 }
 
-fn Sample.merge(edit self, other: Sample) {
+pub fn Candidates.merge(edit self, other: Candidates) {
   claim every spot: Spot? {
     if (old self).covers(spot) or other.covers(spot) { @covers(spot) }
   }
@@ -176,7 +207,7 @@ fn Sample.merge(edit self, other: Sample) {
   for place in other.all_places() { @add(place) }
 }
 
-fn Sample.all_places(self) -> List<Place> {
+fn Candidates.all_places(self) -> List<Place> {
   claim every place in result { @has(place.spot()) }
   claim every _, places in @places {
     every place in places { result.has(place) }
@@ -187,7 +218,7 @@ fn Sample.all_places(self) -> List<Place> {
   all
 }
 
-fn Sample.after(self, layout: Layout, step: Step) -> Sample {
+fn Candidates.after_step(self, layout: Layout, step: Step) -> Candidates {
   claim every from: Spot?, to: Spot? {
     if @covers(from) and next_spots(layout, from, step).has(to) { result.covers(to) }
   }
@@ -198,7 +229,7 @@ fn Sample.after(self, layout: Layout, step: Step) -> Sample {
     }
   }
 
-  var next = Sample { saw_wrong_kind: @saw_wrong_kind }
+  var next = Candidates { saw_wrong_kind: @saw_wrong_kind }
   places = @all_places()
   for at, place in places {
     invariant if @saw_wrong_kind { next.saw_wrong_kind }
@@ -221,7 +252,7 @@ fn Sample.after(self, layout: Layout, step: Step) -> Sample {
   next
 }
 
-fn Sample.add_step(edit self, layout: Layout, from: Place, step: Step) {
+fn Candidates.add_step(edit self, layout: Layout, from: Place, step: Step) {
   claim @covers_step(layout, from.spot(), step)
   claim every spot: Spot? {
     if (old self).covers(spot) { @covers(spot) }
@@ -239,11 +270,10 @@ fn Sample.add_step(edit self, layout: Layout, from: Place, step: Step) {
         @covers(arrival(from.spot(), step, part))
       }
 
-      @add(Place { ..from, bit_offset: from.bit_offset + field.bit_offset, type: field.type })
+      @add(from.part(field.bit_offset, field.type))
     }
     (:index(index), :array(element, count)) => if index < count {
-      bit_offset = from.bit_offset + index * layout.bit_size(element)
-      @add(Place { ..from, bit_offset, type: element })
+      @add(from.part(i128(index) * layout.bit_size(element), element))
     }
     (:follow, :pointer(record)) => {
       // Otherwise two places could lead to one, and it would matter that a third was dropped.

@@ -14,7 +14,7 @@ pub type Shelf {
   bytes: List<u8> = [],
   starts: List<Size> = [0],  // Where each record starts, and then where the open one does.
   by_name: Map<Int, List<Size>> = Map(),  // Where each of a large record's fields starts.
-  open_count: Int = 0,  // The number of fields in the open record.
+  open_count: Int = 0,  // The open record's fields, up to one more than max_scanned.
 }
 
 // It has room for this many bytes before it has to grow.
@@ -26,10 +26,12 @@ pub fn Shelf.new(room: Size) -> Shelf {
 
 // Adds a field to the open record.
 pub inline fn Shelf.add_field(edit self, name: Str, bit_offset: Int, type: Type) {
+  require bit_offset >= 0
+
   put_text(edit @bytes, name)
   leb128.put(edit @bytes, u64(bit_offset))
   put_type(edit @bytes, type)
-  @open_count += 1
+  @open_count = min(@open_count, max_scanned) + 1
 }
 
 // Closes the open record, and opens the next.
@@ -68,8 +70,11 @@ pub fn Shelf.fields_named(self, record: Int, name: Str) -> List<Field> {
 
 // Calls `visit` with the start and the name of each of a record's fields.
 fn Shelf.scan(self, record: Int, visit: fn(Size, [u8])) {
-  var at: Int = @starts[record]
-  while at < @starts[record + 1] {
+  var at: Int = @starts.get(record) else damaged()
+  end = @starts.get(record + 1) else damaged()
+  while at < end {
+    decreases end - at
+
     start = at
     visit(start, next_text(@bytes, edit at))
     _ = next_number(@bytes, edit at)
@@ -119,8 +124,9 @@ fn put_type(edit bytes: List<u8>, type: Type) {
 }
 
 fn next_type(bytes: [u8], edit at: Int) -> Type {
-  tag = bytes[at]
-  at += 1
+  decreases bytes.size - at
+
+  tag = next_byte(bytes, edit at)
   match tag {
     1..=64 => :signed(Int(tag))
     65..=128 => :unsigned(Int(tag) - 64)
@@ -130,22 +136,25 @@ fn next_type(bytes: [u8], edit at: Int) -> Type {
     shelves.pointer_tag => :pointer(next_text(bytes, edit at).utf8_lossy())
     shelves.record_tag => :record(next_text(bytes, edit at).utf8_lossy())
     else => {
-      count = next_number(bytes, edit at)
+      count = Size.of(next_number(bytes, edit at)) else damaged()
 
-      // allow(may-not-terminate): it only goes as deep as the type that put_type wrote.
+      // allow(deep-input): it only goes as deep as the type that put_type wrote.
       :array(next_type(bytes, edit at), count)
     }
   }
 }
 
 fn skip_type(bytes: [u8], edit at: Int) {
-  while bytes[at] == array_tag {
-    at += 1
+  claim at > old at
+
+  var tag = next_byte(bytes, edit at)
+  while tag == array_tag {
+    decreases bytes.size - at
+
     _ = next_number(bytes, edit at)
+    tag = next_byte(bytes, edit at)
   }
 
-  tag = bytes[at]
-  at += 1
   if tag == pointer_tag or tag == record_tag { _ = next_text(bytes, edit at) }
 }
 
@@ -155,11 +164,24 @@ inline fn put_text(edit bytes: List<u8>, text: Str) {
 }
 
 fn next_text(bytes: [u8], edit at: Int) -> [u8] {
+  claim old at < at <= bytes.size
+
   size = next_number(bytes, edit at)
+  if size > bytes.size - at { damaged() }
   at += size
   bytes[at - size..at]
 }
 
 fn next_number(bytes: [u8], edit at: Int) -> Int {
-  Int(leb128.read(bytes, edit at) else panic("a shelf only reads what it wrote"))
+  claim result >= 0 and 0 <= old at < at <= bytes.size
+
+  Int.of(leb128.read(bytes, edit at) else damaged()) else damaged()
 }
+
+inline fn next_byte(bytes: [u8], edit at: Int) -> u8 {
+  byte = bytes.get(at) else damaged()
+  at += 1
+  byte
+}
+
+fn damaged() -> never { panic("a shelf only reads what it wrote") }

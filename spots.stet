@@ -13,10 +13,13 @@ pub spec fn root_spot(record: Text) -> Spot {
   Spot { pointers: [], bit_offset: 0, type: :record(record) }
 }
 
-pub spec fn spots_after(layout: Layout, from: [Spot?], steps: [Step]) -> [Spot?] {
-  last = steps.last() else return from
-  spots_after(layout, from, steps[..steps.size - 1])
-    .flat_map(spot => next_spots(layout, spot, last))
+// Unlike a list in code, this can be of any size.
+pub spec data Spots { all: List<Spot?> }
+
+pub spec fn Spots.after(self, layout: Layout, steps: [Step]) -> Spots {
+  last = steps.last() else return self
+  before = @after(layout, steps[..steps.size - 1])
+  Spots { all: before.all.flat_map(spot => next_spots(layout, spot, last)) }
 }
 
 pub spec fn next_spots(layout: Layout, from: Spot?, step: Step) -> [Spot?] {

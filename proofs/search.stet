@@ -1,26 +1,6 @@
 part of search
 
-spec fn Place.spot(self) -> Spot {
-  Spot { pointers: @pointers, bit_offset: @bit_offset, type: @type }
-}
-
-spec fn Sample.has(self, spot: Spot?) -> Bool {
-  wanted = spot else return @saw_wrong_kind
-  @places.get(wanted.type) is some(places) and any place in places { place.spot() == wanted }
-}
-
-spec fn Sample.covers(self, spot: Spot?) -> Bool {
-  @has(spot)
-    or (spot is some(wanted) and @places.get(wanted.type) is some(places) and places.size == 2)
-}
-
-spec fn Sample.stands_for(self, spots: [Spot?]) -> Bool {
-  (every spot in spots { @covers(spot) }) and every spot: Spot? {
-    if @has(spot) { spots.has(spot) }
-  }
-}
-
-spec fn Sample.covers_step(self, layout: Layout, from: Spot, step: Step) -> Bool {
+spec fn Candidates.covers_step(self, layout: Layout, from: Spot, step: Step) -> Bool {
   (suits(step, from.type) or @saw_wrong_kind)
     and (if step is :follow and from.type is :pointer(_) { from.bit_offset % 8 == 0 })
     and every part in parts(layout, from.type, step) { @covers(arrival(from, step, part)) }
@@ -28,8 +8,8 @@ spec fn Sample.covers_step(self, layout: Layout, from: Spot, step: Step) -> Bool
 
 // A step that a dropped place could take, the two that were kept can take too, and they stay apart.
 proof fn two_are_enough(
-  now: Sample,
-  next: Sample,
+  now: Candidates,
+  next: Candidates,
   layout: Layout,
   from: Spot?,
   step: Step,
