@@ -49,6 +49,12 @@ internal fn flatten(targets: [Target?], pointer_width: PointerWidth) -> Binding 
 
   var loads = Map<List<Size>, List<Load>>(), absent_slots = List<Size>()
   for slot, target in targets {
+    invariant every pointers, there in loads {
+      every load in there {
+        load.slot < slot and targets[load.slot] is some(found) and load.is_for(found, pointers)
+      }
+    }
+
     invariant every done in 0..slot {
       if targets[done] is some(found) {
         loads.get(found.location.pointers) is some(there) and has_slot(there, done)
@@ -65,6 +71,7 @@ internal fn flatten(targets: [Target?], pointer_width: PointerWidth) -> Binding 
   spec all_loads = loads
   groups =
     loads.into_list().map(((pointers, loads_there)) => Group { pointers, loads: loads_there })
+  prove every group in groups { all_loads.get(group.pointers) == group.loads }
   prove every _, there in all_loads {
     any group in groups { group.loads == there }
   }
@@ -189,6 +196,7 @@ pub fn Binding.read_each<E>(
       // The next block's records come into the cache while the caller works.
       for lane in 0..block_size {
         if addresses.get(start + block_size + lane) is some(next) { @prefetch_root(memory, next) }
+        prove @is_read(memory, addresses[start + lane], block.readings_of(lane))
         use(start + lane, block.readings_of(lane))
       }
     }
@@ -213,17 +221,19 @@ pub fn Binding.fold<T: Owned + Copy, E>(
   join: pure fn(edit T, take T),
 ) -> T fails E {
   run_size = max(addresses.size.ceil_div(max_runs).round_up(block_size), min_run_size)
-  parallel.fold(
-    addresses.size.ceil_div(run_size),
-    max_runs,
-    empty,
-    (edit total, run) => @read_each(
-      memory,
-      addresses.chunk_up_to(run, run_size),
-      (at, readings) => { add(edit total, run * run_size + at, readings) },
-    ),
-    join,
-  )
+  parallel.fold(addresses.size.ceil_div(run_size), max_runs, empty, (edit total, run) => {
+    first = run_start(addresses.size, run_size, run)
+    @read_each(memory, addresses[first..min(first + run_size, addresses.size)], (at, readings) => {
+      add(edit total, first + at, readings)
+    })
+  }, join)
+}
+
+fn run_start(count: Size, run_size: Int, run: Int) -> Size {
+  require run_size > 0, 0 <= run < count.ceil_div(run_size)
+  claim result < count
+
+  run * run_size
 }
 
 // There are enough runs to keep the cores busy to the end, and each is worth its buffers and a

@@ -150,4 +150,26 @@ proof fn extension_is_exact(bits: u64, stored: Scalar) {
   spec value = stored_value(bits, stored)
   spec word = extended(bits, u64.max_value() >> (64 - stored.width()), u64(-stored.lowest()))
   claim word == if value < 0 { value + (1 << 64) } else { value }
+
+  if stored is :signed(width) {
+    sign_extends(bits, width)
+  } else {
+    low_bits_remain(bits, stored.width())
+  }
+}
+
+proof fn low_bits_remain(bits: u64, width: Int) {
+  require 1 <= width <= 64
+  claim bits & (u64.max_value() >> (64 - width)) == bits % (1 << width) by { cases width }
+}
+
+proof fn sign_extends(bits: u64, width: Int) {
+  require 1 <= width <= 64
+
+  spec low = bits & (u64.max_value() >> (64 - width))
+  spec sign_bit = u64(1) <<% (width - 1)
+  claim low == bits % (1 << width) and sign_bit == 1 << (width - 1) and 2 * sign_bit == 1 << width
+  claim low ^ sign_bit == if low >= sign_bit { low - sign_bit } else { low + sign_bit } by bits
+
+  low_bits_remain(bits, width)
 }

@@ -100,7 +100,7 @@ fn Layout.shelve(self, records: [Record]) -> Shelf {
   claim terminates
 
   room = records.sum(record => usual_member_size * i128(record.members.size))
-  var shelf = Shelf.new(Size.of(room) else out_of_memory())
+  var shelf = Shelf.new(Size.of(room) else 0)  // A shelf grows if it has to.
   var pending = List<(Size, [Member])>()
   for record in records {
     pending.push((0, record.members[..]))

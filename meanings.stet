@@ -12,6 +12,10 @@ pub spec data Root { memory: Memory, pointer_width: PointerWidth, address: u64 }
 
 // There's a reading for each path, and it's that path's own.
 pub spec fn Root.reads_as(self, targets: [Target?], readings: [Reading]) -> Bool {
+  opaque
+
+  claim if result { readings.size == targets.size }
+
   readings.size == targets.size
     and every slot, target in targets { identical(readings[slot], @reading_of(target)) }
 }

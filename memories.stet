@@ -17,6 +17,7 @@ internal inline fn Memory.bytes_from(self, address: u64) -> [u8] {
 internal fn Memory.bits_at(self, record: u64, offset: Size, shift: Int, width: Int) -> u64? {
   require 0 <= shift < 8, 1 <= width <= 64
   claim result == bits_in(self, record, 8 * offset + shift, width)
+  claim if result is some(bits) { bits & (u64.max_value() >> (64 - width)) == bits }
 
   start = i128(record) + offset - @base
   end = start + (shift + width + 7) / 8
@@ -73,10 +74,32 @@ proof fn low_bits_are_number(word: u64, bytes: [u8], first: Int, width: Int) {
 
   if width < 64 {
     low_bits.field_is_number(word, bytes, first, 0, width)
-    prove low_bits.low_mask(width) == u64.max_value() >> (64 - width)
+    masks_agree(width)
   } else {
-    low_bits.field_is_number(word, bytes, first, 0, 32)
-    low_bits.field_is_number(word, bytes, first, 32, 32)
-    low_bits.number_splits(bytes, first, 32, 32)
+    word_is_number(word, bytes, first)
   }
+}
+
+proof fn masks_agree(width: Int) {
+  require 1 <= width < 64
+  claim low_bits.low_mask(width) == u64.max_value() >> (64 - width)
+}
+
+// The library's lemma stops at 63 bits, so this takes the word in halves.
+proof fn word_is_number(word: u64, bytes: [u8], first: Int) {
+  require word_matches(word, bytes, first, 0, 64)
+  claim number_at(bytes, first, 64) == word
+
+  prove low_bits.low_mask(32) == 0xffff_ffff and pow2(32) == 1 << 32
+  prove number_at(bytes, first, 32) == word & 0xffff_ffff by {
+    low_bits.field_is_number(word, bytes, first, 0, 32)
+  }
+
+  prove number_at(bytes, first + 32, 32) == (word >> 32) & 0xffff_ffff by {
+    low_bits.field_is_number(word, bytes, first, 32, 32)
+  }
+
+  prove word == (word & 0xffff_ffff) + (1 << 32) * ((word >> 32) & 0xffff_ffff) by bits
+
+  low_bits.number_splits(bytes, first, 32, 32)
 }

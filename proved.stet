@@ -70,7 +70,11 @@ pub fn last_unreadable(binding: Binding, memory: Memory, addresses: [u64], slot:
     memory,
     addresses,
     u64(0),
-    (edit last, at, readings) => if readings[slot] is :unreadable { last = addresses[at] },
+    (edit last, at, readings) => {
+      // This is a law too: whatever fold passes on is the readings of the record at that position.
+      prove binding.is_read(memory, addresses[at], readings)
+      if readings[slot] is :unreadable { last = addresses[at] }
+    },
     (edit last, take later) => if later != 0 { last = later },
   )
 }
@@ -81,29 +85,10 @@ pub fn count_each(binding: Binding, memory: Memory, addresses: [u64]) -> Int {
 
   var count = 0
   binding.read_each(memory, addresses, (at, readings) => {
-    accept_turn(at, count)
-    accept(binding, memory, addresses[at], readings)
+    // This is the law, and not just a step towards the claim.
+    prove at == count and binding.is_read(memory, addresses[at], readings)
     count += 1
   })
 
   count
-}
-
-// Whatever fold passes on is the readings of the record at that position.
-pub fn accept_all(binding: Binding, memory: Memory, addresses: [u64]) {
-  _ = binding.fold(
-    memory,
-    addresses,
-    0,
-    (edit _total, at, readings) => accept(binding, memory, addresses[at], readings),
-    (edit _total, take _later) => {},
-  )
-}
-
-fn accept(binding: Binding, memory: Memory, address: u64, readings: [Reading]) {
-  proved require binding.is_read(memory, address, readings)
-}
-
-fn accept_turn(position: Size, count: Int) {
-  proved require position == count
 }

@@ -204,7 +204,21 @@ pub fn Candidates.merge(edit self, other: Candidates) {
   }
 
   @saw_wrong_kind = @saw_wrong_kind or other.saw_wrong_kind
-  for place in other.all_places() { @add(place) }
+  places = other.all_places()
+  for at, place in places {
+    invariant every done in places[..at] { @covers(done.spot()) }
+
+    @add(place)
+  }
+
+  prove every spot: Spot? {
+    if other.covers(spot) { @covers(spot) }
+  } by {
+    if spot is some(wanted) and other.places.get(wanted.type) is some(two) and two.size == 2 {
+      prove places.has(two[0]) and places.has(two[1])
+      prove @covers(two[0].spot()) and @covers(two[1].spot())
+    }
+  }
 }
 
 fn Candidates.all_places(self) -> List<Place> {
@@ -240,7 +254,12 @@ fn Candidates.after_step(self, layout: Layout, step: Step) -> Candidates {
       }
     }
 
+    prove @has(place.spot())
     next.add_step(layout, place, step)
+  }
+
+  prove every _, same_type in @places {
+    every place in same_type { next.covers_step(layout, place.spot(), step) }
   }
 
   prove every from: Spot?, to: Spot? {
