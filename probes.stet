@@ -91,6 +91,10 @@ Refusal is Shown {
 
 // Paths that have been checked against the types that they were written for.
 pub type Probe { root: Text, root_aliases: List<Text>, queries: List<Query> }
+  claim not @root_aliases.has(@root)
+  claim every later in 0..@root_aliases.size {
+    every at in 0..later { @root_aliases[at] != @root_aliases[later] }
+  }
 
 // A path and its alternatives.
 type Query { path: Text, is_optional: Bool, step_count: Size, legs: List<Leg>, expected: Scalar }
@@ -241,6 +245,12 @@ fn Probe.root_in(self, running: Layout) -> Text fails Refusal {
   claim if succeeds {
     (result == @root or @root_aliases.has(result)) and every name in [@root] + @root_aliases {
       if running.has_record(name) { name == result }
+    }
+  }
+
+  claim if fails refusal {
+    refusal is :ambiguous_root(one, other) and one != other and every name in [one, other] {
+      running.has_record(name) and ([@root] + @root_aliases).has(name)
     }
   }
 
