@@ -133,6 +133,7 @@ pub simd fn Binding.read_into(self, memory: Memory, address: u64, edit readings:
   }
 
   for at, visit in @plan.root.visits {
+    // As at every step, each slot holds what's due at the stage that the check found for it.
     invariant holds(trace, root, trace.before_visit(0, at), readings)
 
     proof visit_is_right(trace, root, 0, at, readings)
@@ -189,8 +190,6 @@ pub fn Binding.read_each<E>(
     var block = Block.new(@size)
     for address in addresses[..block_size] { @prefetch_root(memory, address) }
     for start in 0..in_blocks by block_size {
-      invariant block.is_ready_for(@targets)
-
       block.read(@plan, @pointer_width, memory, addresses[start..start + block_size], @targets)
 
       // The next block's records come into the cache while the caller works.

@@ -6,6 +6,7 @@ part proofs/blocks
 
 import masks { Lane32 }
 
+import ./decoders
 import ./layouts { PointerWidth }
 import ./loads { Load, Target, word_is_enough }
 import ./meanings { Root }
@@ -14,7 +15,6 @@ import ./plans { Hop, Level, Plan }
 import ./scalars { Reading }
 import ./stages { Stage, stage_after_hop, stage_after_load }
 import ./traces { Trace, hopped, loaded }
-import ./decoders
 
 pub const block_size = 32
 
@@ -95,11 +95,9 @@ pub fn Block.read(
   window = Window.of(memory)
   var cursor = Cursor { is_root: true }
   for lane, root in roots { cursor.positions[lane] = window.position_of(root) }
-  prove every lane in 0..block_size { cursor.record(lane, window) == :pointer(roots[lane]) }
   @cursors[plan.root_cursor] = cursor
   @run(plan.root, width, window, proof_only(batch), 0)
   for above, level in plan.deeper {
-    invariant batch.has_cursors(trace.before_level(above + 1), @cursors, window)
     invariant batch.has_readings(trace.before_level(above + 1), @readings)
 
     @run(level, width, window, proof_only(batch), above + 1)
@@ -160,7 +158,6 @@ fn Cursor.follow(edit self, hop: Hop, width: PointerWidth, window: Window) {
 
   var left = @follow_words(hop, width, window)
   while next_lane(edit left) is some(lane) {
-    invariant @is_root == old @is_root
     invariant every each in 0..block_size {
       if has_bit32(left, each) {
         @positions[each] == (old self).positions[each]
@@ -179,7 +176,6 @@ fn Cursor.follow(edit self, hop: Hop, width: PointerWidth, window: Window) {
     if record == 0 and not @is_root { continue }
     address = window.memory.bits_at(record, hop.offset, 0, width)
     @positions[lane] = window.position_of(address else 0)
-    proof set_bit_if32(@unreadable, lane, true)
     if address is none { @unreadable |= u32(1) << lane }
   }
 
@@ -206,27 +202,14 @@ simd fn Cursor.follow_words(edit self, hop: Hop, width: PointerWidth, window: Wi
   (bytes, ahead) = (window.shifted(hop.offset), window.shifted(hop.first_line))
   (start, limit, mask) = (window.start, word_limit(bytes), u64.max_value() >> (64 - width))
   var skipped: u32 = 0
-  proof zero_has_no_bits()
   for lane in 0..block_size {
     invariant every each in lane..block_size {
       not has_bit32(skipped, each) and @positions[each] == (old self).positions[each]
     }
 
-    invariant every each in 0..lane {
-      has_followed_word(
-        window,
-        hop,
-        width,
-        has_bit32(skipped, each),
-        (old self).positions[each],
-        @positions[each],
-      )
-    }
-
     position = @positions[lane]
     if position < limit {
       proof {
-        word_is_in_memory(window, position, hop.offset)
         memories.word_holds_bits(
           window.memory.bytes,
           window.address_at(position) - window.memory.base + hop.offset,
@@ -239,7 +222,6 @@ simd fn Cursor.follow_words(edit self, hop: Hop, width: PointerWidth, window: Wi
       ahead.prefetch(Int.wrap(next))
       @positions[lane] = next
     } else {
-      proof set_bit_if32(skipped, lane, true)
       skipped |= u32(1) << lane
     }
   }
@@ -257,7 +239,6 @@ inline fn Cursor.read(self, load: Load, window: Window, size: Size, edit reading
 
   var left = @read_words(load, window, size, edit readings)
   while next_lane(edit left) is some(lane) {
-    invariant keeps_other_slots(readings, old readings, size, load.slot)
     invariant every each in 0..block_size {
       has_bit32(left, each)
         or identical(
@@ -316,7 +297,7 @@ simd fn Cursor.read_words(
 
         readings[lane * size + slot] = decoder.decode(bytes.load_le64(Int(position)) >> shift)
       } else {
-        proof set_bit_if32(skipped, lane, true)
+        proof set_bit_if32(skipped, lane, true)  // This saves each importer a long search.
         skipped |= u32(1) << lane
       }
     }

@@ -97,8 +97,6 @@ pub proof fn decodes_exactly(word: u64, stored: Scalar, expected: Scalar) {
 
   prove extended(word, decoder.mask, decoder.sign_bit)
     == extended(bits, decoder.mask, decoder.sign_bit)
-  prove identical(decoder.decode(word), decoder.decode(bits))
-  unfold converted(bits, stored, expected)
   if expected.kind() is not :float { integers_are_exact(bits, stored, expected) }
 }
 
@@ -151,6 +149,7 @@ proof fn extension_is_exact(bits: u64, stored: Scalar) {
   spec word = extended(bits, u64.max_value() >> (64 - stored.width()), u64(-stored.lowest()))
   claim word == if value < 0 { value + (1 << 64) } else { value }
 
+  // The prover gets there without these, but only by a long search that each importer would repeat.
   if stored is :signed(width) {
     sign_extends(bits, width)
   } else {

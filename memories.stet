@@ -33,7 +33,6 @@ internal fn Memory.bits_at(self, record: u64, offset: Size, shift: Int, width: I
   // A wide bit field that doesn't start on a byte can reach into a ninth.
   if field.size == 9 { bits |= u64(field[8]) <<% (64 - shift) }
   proof {
-    prove word_matches(bits, field, shift, 0, width)
     low_bits_are_number(bits, field, shift, width)
     low_bits.slice_has_same_number(@bytes, Int(start), Int(end), shift, width)
   }
@@ -64,7 +63,6 @@ pub proof fn word_holds_bits(bytes: [u8], at: Int, shift: Int, width: Int) {
     == (word >> shift) & (u64.max_value() >> (64 - width))
 
   low_bits.load_matches(bytes, at)
-  low_bits.right_shift_matches(word, bytes, 8 * at, 64, shift)
   low_bits_are_number(word >> shift, bytes, 8 * at + shift, width)
 }
 
@@ -74,15 +72,9 @@ proof fn low_bits_are_number(word: u64, bytes: [u8], first: Int, width: Int) {
 
   if width < 64 {
     low_bits.field_is_number(word, bytes, first, 0, width)
-    masks_agree(width)
   } else {
     word_is_number(word, bytes, first)
   }
-}
-
-proof fn masks_agree(width: Int) {
-  require 1 <= width < 64
-  claim low_bits.low_mask(width) == u64.max_value() >> (64 - width)
 }
 
 // The library's lemma stops at 63 bits, so this takes the word in halves.
@@ -90,7 +82,6 @@ proof fn word_is_number(word: u64, bytes: [u8], first: Int) {
   require word_matches(word, bytes, first, 0, 64)
   claim number_at(bytes, first, 64) == word
 
-  prove low_bits.low_mask(32) == 0xffff_ffff and pow2(32) == 1 << 32
   prove number_at(bytes, first, 32) == word & 0xffff_ffff by {
     low_bits.field_is_number(word, bytes, first, 0, 32)
   }
@@ -98,8 +89,6 @@ proof fn word_is_number(word: u64, bytes: [u8], first: Int) {
   prove number_at(bytes, first + 32, 32) == (word >> 32) & 0xffff_ffff by {
     low_bits.field_is_number(word, bytes, first, 32, 32)
   }
-
-  prove word == (word & 0xffff_ffff) + (1 << 32) * ((word >> 32) & 0xffff_ffff) by bits
 
   low_bits.number_splits(bytes, first, 32, 32)
 }

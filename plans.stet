@@ -84,8 +84,6 @@ fn tree_of(groups: [Group]) -> List<Node> {
 
   var nodes: List<Node> = [Node {}], children = Map<(Size, Size), Size>()
   for group in groups {
-    invariant is_tree(nodes) and every _, child in children { child < nodes.size }
-
     var at: Size = 0
     for depth, pointer in group.pointers {
       invariant is_tree(nodes)

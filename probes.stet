@@ -151,8 +151,6 @@ fn Query.new(expected: Layout, root: Str, request: Request, rewrites: [Rewrite])
     legs.push(Leg { from, to: from + 1, steps: [step] })
     types = candidates.types()
     for rewrite in rewrites {
-      invariant every leg in legs { leg.from <= from and leg.from < leg.to <= steps.size }
-
       is_in_record = types.any(type => type is :record(name) and name == rewrite.record)
       if is_in_record and steps[from..].first_items(rewrite.original.size) == rewrite.original {
         legs.push(Leg { from, to: from + rewrite.original.size, steps: rewrite.replacement })

@@ -150,11 +150,6 @@ pub fn Candidates.outcome(self, layout: Layout, kind: Kind) -> Outcome {
         any other in matches { one != other }
       }
     }
-  } by {
-    if @places.get(spot.type) is some(two) and two.size == 2 {
-      prove places.has(two[0]) and places.has(two[1])
-      prove two[0].spot().has_kind(layout, kind) and two[1].spot().has_kind(layout, kind)
-    }
   }
 
   prove @has(none) == @saw_wrong_kind and if places.size > 0 { @has(places[0].spot()) }
@@ -213,11 +208,6 @@ pub fn Candidates.merge(edit self, other: Candidates) {
 
   prove every spot: Spot? {
     if other.covers(spot) { @covers(spot) }
-  } by {
-    if spot is some(wanted) and other.places.get(wanted.type) is some(two) and two.size == 2 {
-      prove places.has(two[0]) and places.has(two[1])
-      prove @covers(two[0].spot()) and @covers(two[1].spot())
-    }
   }
 }
 
@@ -246,7 +236,6 @@ fn Candidates.after_step(self, layout: Layout, step: Step) -> Candidates {
   var next = Candidates { saw_wrong_kind: @saw_wrong_kind }
   places = @all_places()
   for at, place in places {
-    invariant if @saw_wrong_kind { next.saw_wrong_kind }
     invariant every done in places[..at] { next.covers_step(layout, done.spot(), step) }
     invariant every to: Spot? {
       if next.has(to) {

@@ -136,9 +136,6 @@ pub proof fn hop_is_right(trace: Trace, root: Root, source: Stage, depth: Size, 
       hopped(root.memory, root.pointer_width, cursor, hop.offset),
     )
   }
-
-  unfold trace.due(root, hop.from, source)
-  unfold trace.due(root, hop.to, stage)
 }
 
 // So did a load.
@@ -157,6 +154,4 @@ pub proof fn load_is_right(
   claim if stage is not :unknown {
     identical(trace.due(root, load.slot, stage), loaded(root.memory, cursor, load))
   }
-
-  unfold trace.due(root, from, source)
 }

@@ -96,20 +96,6 @@ proof fn block_hop_is_right(
 
   spec stage = stage_after_hop(source, targets[hop.from], targets[hop.to], depth, hop.offset)
   claim if stage is :at(_) { batch.is_at(to, window, hop.to, stage) }
-
-  prove every lane in 0..block_size {
-    if stage is :at(_) {
-      identical(to.record(lane, window), batch.due(lane, hop.to, stage))
-    }
-  } by {
-    traces.hop_is_right(
-      batch.trace,
-      Root { memory: batch.memory, pointer_width: batch.width, address: batch.roots[lane] },
-      source,
-      depth,
-      hop,
-    )
-  }
 }
 
 proof fn block_load_is_right(
@@ -134,15 +120,6 @@ proof fn block_load_is_right(
         batch.due(lane, load.slot, :done),
       )
     }
-  } by {
-    traces.load_is_right(
-      batch.trace,
-      Root { memory: batch.memory, pointer_width: batch.width, address: batch.roots[lane] },
-      source,
-      depth,
-      from,
-      load,
-    )
   }
 }
 

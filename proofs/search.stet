@@ -28,9 +28,12 @@ proof fn two_are_enough(
     spec one = places[0].spot()
     spec other = places[1].spot()
     prove next.covers_step(layout, one, step) and next.covers_step(layout, other, step)
+
+    // They arrive at two different spots of the type that the dropped one would have reached.
     prove every part in parts(layout, start.type, step) {
       next.covers(arrival(start, step, part))
     } by {
+      // This is where a pointer has to start on a byte.
       prove arrival(one, step, part) != arrival(other, step, part)
       prove next.covers(arrival(one, step, part)) and next.covers(arrival(other, step, part))
     }
