@@ -126,6 +126,25 @@ test "an alias can follow a field into a named record, behind a pointer, or out 
   expect location_of(outside, running) == ([], 2)
 }
 
+test "a missing field is just missing, whichever of the kinds that its aliases allow leads to it" {
+  expected = task_with([:field("start", 0, :record("time"))])
+  aliases: List<Alias> = [:field("task", "start.seconds", "start->seconds")]
+  start = each(Type.record("time"), :pointer("time"))
+  running = Layout([
+    Record { name: "task", size: 8, members: [:field("start", 0, start)] },
+    Record { name: "time", size: 8, members: [] },
+  ])
+
+  lenient = Probe(expected, "task", [:optional("start.seconds")], aliases)
+  strict = Probe(expected, "task", [:required("start.seconds")], aliases)
+  expect read_numbered(lenient, running) == [:absent]
+  expect strict.bind(running) fails :missing("start.seconds")
+
+  // No alias allows an array, and the field may still be in there.
+  changed = task_with([:field("start", 0, :array(:record("time"), 1))])
+  expect lenient.bind(changed) fails :wrong_kind("start.seconds")
+}
+
 test "an alias doesn't apply to another record's field, or to another alias" {
   expected = task_with([:field("seconds", 0, :signed(32)), :field("ticks", 4, :signed(32))])
   probe = Probe(
