@@ -34,7 +34,7 @@ fn usual_type(edit rng: Rng, root: Str, name: Str, is_in_part: Bool) -> Type {
     "load" => any_float(edit rng)
     "next" => if rng.chance(0.1) { :opaque_pointer } else { :pointer(root) }
     "cookie" => if rng.chance(0.7) { :opaque_pointer } else { :pointer("part") }
-    "part" => if is_in_part { :pointer("part") } else { :record("part") }
+    "part" => if is_in_part or rng.chance(0.2) { :pointer("part") } else { :record("part") }
     "parts" if not is_in_part => :array(:record("part"), 1 + rng.below(2))
     "items" if is_in_part => :array(:unsigned(16), rng.below(4))
     "items" => :array(any_element(edit rng), 1 + rng.below(4))
@@ -141,6 +141,20 @@ const known_renames: List<Rename> = [
   Rename { record: "node", from: [:name("items")], to: [:name("grid"), :item(1)] },
   Rename { record: "node", from: [:name("items"), :item(0)], to: [:name("count")] },
   Rename { record: "part", from: [:name("cookie")], to: [:name("next")] },
+  // These allow a second kind for a field, on the way or at the end.
+  Rename {
+    record: "node",
+    from: [:name("part"), :name("total")],
+    to: [:name("part"), :arrow, :name("total")],
+  },
+  Rename {
+    record: "node",
+    from: [:name("next"), :arrow, :name("part"), :name("load")],
+    to: [:name("next"), :arrow, :name("part"), :arrow, :name("load")],
+  },
+  Rename { record: "node", from: [:name("parts"), :item(1)], to: [:name("parts")] },
+  Rename { record: "part", from: [:name("items"), :item(2)], to: [:name("items")] },
+  Rename { record: "node", from: [:name("count")], to: [:name("count"), :name("total")] },
 ]
 
 fn written(path: [Move]) -> Text {
@@ -217,6 +231,9 @@ fn compare_once(edit rng: Rng) -> List<Text> {
     } else if verdict is :missing and request is :optional(_) {
       requests.push(request)
       found.push(none)
+      if not roots.is_empty() and model.trips_a_spelling(expected, running, path, renames) {
+        outcomes.push("second kind")
+      }
     } else {
       probe = Probe(layout_of(expected), "node", requests + [request], aliases)
       expect refusal(probe, layout_of(running)) == (verdict, text)
@@ -292,7 +309,7 @@ test "the random cases reach all four refusals, all eight readings and the rarer
   refusals = ["missing", "wrong_kind", "ambiguous", "ambiguous root"]
   values = ["signed", "unsigned", "float", "pointer"]
   others = ["absent", "cannot fit", "behind a null pointer", "unreadable"]
-  inputs = ["cookie", "items", "grid", "renamed root"]
+  inputs = ["cookie", "items", "grid", "renamed root", "second kind"]
   wanted = refusals[..] + values + others + inputs
   expect counts.size == wanted.size
   for name in wanted { expect counts[name] >= 10 }

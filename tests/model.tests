@@ -20,31 +20,57 @@ pub fn possible_roots(running: Program, names: [Text]) -> List<Text> {
 
 pub fn judge(expected: Program, running: Program, path: [Move], renames: [Rename]) -> Verdict {
   wanted = kind(type_at(expected, path))
-  var matches = List<Spot>(), is_wrong_kind = false
-  for spelling in spellings(expected, path, 0, renames) {
-    for spot in walk(running, spelling, edit is_wrong_kind) {
-      if kind(spot.type) != wanted {
-        is_wrong_kind = true
-      } else {
-        // What a pointer points to makes no difference to its value.
-        matches.push_unique(
-          if wanted == "pointer" { Spot { ..spot, type: :opaque_pointer } } else { spot }
-        )
-      }
-    }
+  all = spellings(expected, path, 0, renames)
+  var matches = List<Spot>()
+  for spot in all.flat_map(spelling => walk(running, spelling)) {
+    if kind(spot.type) != wanted { continue }
+
+    // What a pointer points to makes no difference to its value.
+    matches.push_unique(
+      if wanted == "pointer" { Spot { ..spot, type: :opaque_pointer } } else { spot }
+    )
   }
 
   match matches {
-    [] => if is_wrong_kind { :wrong_kind } else { :missing }
+    [] => if has_changed_kind(running, all, wanted) { :wrong_kind } else { :missing }
     [only] => :found(only)
     else => :ambiguous
   }
 }
 
-pub fn type_at(expected: Program, path: [Move]) -> Type {
-  var is_wrong_kind = false
-  walk(expected, path, edit is_wrong_kind)[0].type
+// Whether the start of a spelling names a field that no spelling with that start has a use for.
+fn has_changed_kind(running: Program, all: [List<Move>], wanted: Str) -> Bool {
+  for spelling in all {
+    for size in 1..=spelling.size {
+      alike = all.filter(other => other.first_items(size) == spelling[..size])
+      for spot in walk(running, spelling[..size]) {
+        is_usable = alike.any(other => match other.get(size) {
+          none => kind(spot.type) == wanted
+          some(:name(_)) => spot.type is :record(_)
+          some(:item(_)) => spot.type is :array(_, _)
+          some(:arrow) => spot.type is :pointer(_)
+        })
+
+        if not is_usable { return true }
+      }
+    }
+  }
+
+  false
 }
+
+// Whether some spelling meets a field that it can't use, whatever the others make of it.
+pub fn trips_a_spelling(
+  expected: Program,
+  running: Program,
+  path: [Move],
+  renames: [Rename],
+) -> Bool {
+  wanted = kind(type_at(expected, path))
+  spellings(expected, path, 0, renames).any(each => has_changed_kind(running, [each], wanted))
+}
+
+pub fn type_at(expected: Program, path: [Move]) -> Type { walk(expected, path)[0].type }
 
 fn kind(type: Type) -> Str {
   match type {
@@ -69,7 +95,7 @@ fn spellings(expected: Program, path: [Move], at: Int, renames: [Rename]) -> Lis
   all
 }
 
-fn walk(program: Program, path: [Move], edit is_wrong_kind: Bool) -> List<Spot> {
+fn walk(program: Program, path: [Move]) -> List<Spot> {
   var spots: List<Spot> = [Spot { offsets: [0], type: :record(program.root) }]
   for move in path {
     var next = List<Spot>()
@@ -84,7 +110,7 @@ fn walk(program: Program, path: [Move], edit is_wrong_kind: Bool) -> List<Spot> 
         (:arrow, :pointer(record)) => {
           next.push(Spot { offsets: spot.offsets + [0], type: :record(record) })
         }
-        else => is_wrong_kind = true
+        else => {}
       }
     }
 
