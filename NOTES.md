@@ -16,6 +16,7 @@
 
 ## Other rules
 - The kinds are integer, float, pointer, array and record. Sign and width aren't part of a kind, and nor is what a pointer points to. A record that became a pointer has changed kind, and needs an alias.
+- A field hasn't changed kind if an alias allows the kind that it has. With the alias `cred->uid`, the path `cred.uid` is just missing if `cred` is a record or a pointer, and has no `uid`.
 - Ambiguity is judged on the whole path. A name that's repeated is fine if the rest of the path matches under only one, or leads to the same place under both.
 - A field has no priority over one in an anonymous record, and a name has none over its alias.
 - A named nested record is only searched if a path or an alias names it.

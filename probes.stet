@@ -11,6 +11,7 @@ import ./memories
 import ./paths { Step }
 import ./scalars { scalar_of }
 import ./search { Candidates, Outcome }
+import ./spellings { Leg }
 import ./spots { Spots, root_spot }
 
 pub type BitOffset = layouts.BitOffset
@@ -104,12 +105,9 @@ type Query { path: Text, is_optional: Bool, step_count: Size, legs: List<Leg>, e
     every at in 0..later { @legs[at].from <= @legs[later].from }
   }
 
-// One way to cover the steps from..to of a path.
-data Leg { from: Size, to: Size, steps: List<Step> }
-
 // A field's alias, once it has been parsed.
 type Rewrite { record: Text, original: List<Step>, replacement: List<Step> }
-  where not original.is_empty()
+  where not original.is_empty() and not replacement.is_empty()
 
 // Only the names and types in `expected` matter, and not its offsets.
 pub fn Probe.new(expected: Layout, root: Str, requests: [Request], aliases: [Alias] = []) -> Probe
@@ -204,18 +202,27 @@ pub fn Probe.bind(self, running: Layout) -> Binding fails Refusal {
     invariant targets.size == slot
       and every done in 0..slot { @queries[done].allows(running, root, targets[done]) }
 
-    targets.push(query.target(query.search(running, root)))
+    targets.push(query.target(query.locate(running, root)))
   }
 
   bindings.flatten(targets, running.pointer_width)
 }
 
 // Every spot of the expected kind is at the target, and there is one. Or else the path is optional,
-// and leads nowhere at all.
+// and is missing.
 spec fn Query.allows(self, running: Layout, root: Text, target: Target?) -> Bool {
   spots = @spots(running, root, @step_count, @legs.size).all
-  Target { location, expected } = target else return @is_optional and spots.is_empty()
+  Target { location, expected } = target else return @is_optional and @is_missing(running, root)
   expected == @expected and Outcome.found(location).is_right_for(running, @expected.kind(), spots)
+}
+
+// It leads nowhere at all, or only to fields of other kinds that its aliases allow for.
+spec fn Query.is_missing(self, running: Layout, root: Text) -> Bool {
+  spots = @spots(running, root, @step_count, @legs.size).all
+  spots.is_empty()
+    or (Outcome.wrong_kind.is_right_for(running, @expected.kind(), spots)
+      and @legs.size > @step_count
+      and spellings.all_come_to_nothing(@legs, running, root))
 }
 
 spec fn Query.can_bind(self, running: Layout, root: Text) -> Bool {
@@ -257,6 +264,19 @@ fn Probe.root_in(self, running: Layout) -> Text fails Refusal {
     [only] => only
     [one, other, ..] => fail :ambiguous_root(one, other)
   }
+}
+
+// A field that one spelling can't use hasn't changed kind if another spelling can.
+fn Query.locate(self, running: Layout, root: Str) -> Outcome {
+  outcome = @search(running, root)
+  has_aliases = @legs.size > @step_count
+  if outcome is :wrong_kind
+      and has_aliases
+      and spellings.all_come_to_nothing(@legs, running, root) {
+    return :missing
+  }
+
+  outcome
 }
 
 fn Query.search(self, running: Layout, root: Str) -> Outcome {

@@ -145,6 +145,18 @@ test "a missing field is just missing, whichever of the kinds that its aliases a
   expect lenient.bind(changed) fails :wrong_kind("start.seconds")
 }
 
+test "a path with more than 2^200 spellings is found to be missing at once" {
+  aliases: List<Alias> = [
+    :field("task", "parent", "owner"),
+    :field("task", "parent->parent", "parent"),
+    :field("task", "pid", "parent.pid"),
+    :field("task", "pid", "parent->pid"),
+  ]
+
+  running = task_with([:field("parent", 0, :pointer("task")), :field("owner", 8, :pointer("task"))])
+  expect probe_for("parent->".repeat(200) + "pid", aliases).bind(running).absent_slots == [0]
+}
+
 test "an alias doesn't apply to another record's field, or to another alias" {
   expected = task_with([:field("seconds", 0, :signed(32)), :field("ticks", 4, :signed(32))])
   probe = Probe(

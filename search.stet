@@ -114,6 +114,13 @@ pub fn Candidates.after(self, layout: Layout, steps: [Step]) -> Candidates {
 // Returns the type of each candidate. It has more than one item if there's more than one candidate.
 pub fn Candidates.types(self) -> List<Type> { @all_places().map(place => place.type) }
 
+// The types that a step leads to from a value of this type, or none if that's of the wrong kind.
+pub fn types_after(layout: Layout, type: Type, step: Step) -> List<Type>? {
+  var next = Candidates {}
+  next.add_step(layout, Place { pointers: [], bit_offset: 0, type }, step)
+  if next.saw_wrong_kind { none } else { next.places.keys() }
+}
+
 // Ends the search, for a path that should lead to a value of this kind.
 pub fn Candidates.outcome(self, layout: Layout, kind: Kind) -> Outcome {
   claim if result is :found(location) { location.scalar.kind() == kind }
