@@ -173,6 +173,34 @@ test "an alias doesn't apply to another record's field, or to another alias" {
   expect read_numbered(probe, task_with([:field("age", 0, :signed(8))])) == [:absent]
 }
 
+test "an alias doesn't apply to a record that only the start of a path could mean" {
+  time = Record { name: "time", size: 4, members: [:field("seconds", 0, :signed(8))] }
+
+  // There are two clocks, and only the timer's start has seconds.
+  expected = Layout([
+    Record {
+      name: "task",
+      size: 8,
+      members: [:field("clock", 0, :record("timer")), :field("clock", 4, :record("counter"))],
+    },
+    Record { name: "timer", size: 4, members: [:field("start", 0, :record("time"))] },
+    Record { name: "counter", size: 4, members: [:field("start", 0, :signed(8))] },
+    time,
+  ])
+
+  running = Layout([
+    Record { name: "task", size: 4, members: [:field("clock", 0, :record("timer"))] },
+    Record { name: "timer", size: 4, members: [:field("end", 0, :record("time"))] },
+    time,
+  ])
+
+  requests: List<Request> = [:optional("clock.start.seconds")]
+  counters = Probe(expected, "task", requests, [:field("counter", "start", "end")])
+  timers = Probe(expected, "task", requests, [:field("timer", "start", "end")])
+  expect read_numbered(counters, running) == [:absent]
+  expect read_numbered(timers, running) == [:signed(1)]
+}
+
 test "a name and its alias can both exist, but only in the same place" {
   probe = probe_for("pid", [:field("task", "pid", "id")])
   together = task_with([:field("pid", 4, :signed(8)), :field("id", 4, :signed(8))])
