@@ -100,13 +100,29 @@ fn any_expected(edit rng: Rng) -> Program {
     :field("items", 0, :array(any_element(edit rng), 3)),
   ]
 
-  node = part + [
+  var node = part + [
     :field("part", 0, :record("part")),
     :field("parts", 0, :array(:record("part"), 2)),
     :field("grid", 0, :array(:array(any_element(edit rng), 3), 2)),
   ]
 
-  program(edit rng, "node", node, part)
+  // A name may be repeated. A path can go a little way into a stub, but few can end there.
+  for name in names {
+    if rng.chance(0.9) { continue }
+    stub = Type.record("stub")
+    like: List<Type> = match name {
+      "part" => [stub]
+      "parts" => [:array(stub, 2)]
+      else => [:pointer("stub"), :opaque_pointer, any_integer(edit rng)]
+    }
+
+    node.push(:field(name, pick(edit rng, [0, 0, 8]), pick(edit rng, like)))
+  }
+
+  var expected = program(edit rng, "node", node, part)
+  stub_members: List<Member> = [:field("next", 0, :signed(8)), :field("items", 0, :signed(8))]
+  expected.records.push(Record { name: "stub", size: 8, members: stub_members })
+  expected
 }
 
 fn any_path(edit rng: Rng) -> List<Move> {
@@ -141,6 +157,8 @@ const known_renames: List<Rename> = [
   Rename { record: "node", from: [:name("items")], to: [:name("grid"), :item(1)] },
   Rename { record: "node", from: [:name("items"), :item(0)], to: [:name("count")] },
   Rename { record: "part", from: [:name("cookie")], to: [:name("next")] },
+  Rename { record: "stub", from: [:name("next")], to: [:name("cookie")] },
+  Rename { record: "stub", from: [:name("items")], to: [:name("grid"), :item(0)] },
   // These allow a second kind for a field, on the way or at the end.
   Rename {
     record: "node",
@@ -195,14 +213,17 @@ fn layout_of(program: Program) -> Layout { Layout(program.records, program.point
 fn compare_once(edit rng: Rng) -> List<Text> {
   expected = any_expected(edit rng)
   var running = any_running(edit rng)
-  renames = known_renames.filter(_ => rng.chance(0.25))
+  renames = known_renames.filter(each => {
+    rng.chance(0.25) and model.has_one_meaning(expected, each.record, each.from)
+  })
+
   root_aliases = List<Text>.filled(rng.below(3), "vertex")
   aliases = root_aliases.map(name => Alias.root(name))
     + renames.map(each => Alias.field(each.record, written(each.from), written(each.to)))
 
   roots = model.possible_roots(running, root_aliases + ["node"])
   if roots.size > 1 {
-    probe = Probe(layout_of(expected), "node", [:optional("count")], aliases)
+    probe = Probe(layout_of(expected), "node", [:optional("parts[0].count")], aliases)
     expect probe.bind(layout_of(running)) fails :ambiguous_root("node", "vertex")
     return ["ambiguous root"]
   }
@@ -213,6 +234,7 @@ fn compare_once(edit rng: Rng) -> List<Text> {
   var requests = List<Request>(), found = List<(Type, Spot)?>(), outcomes = List<Text>()
   for _ in 0..12 {
     path = any_path(edit rng)
+    if not model.has_one_meaning(expected, "node", path) { continue }
     text = written(path)
     request: Request = if rng.chance(0.5) { :optional(text) } else { :required(text) }
     verdict: Verdict = if roots.is_empty() {

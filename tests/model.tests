@@ -70,6 +70,10 @@ pub fn trips_a_spelling(
   spellings(expected, path, 0, renames).any(each => has_changed_kind(running, [each], wanted))
 }
 
+pub fn has_one_meaning(expected: Program, root: Text, path: [Move]) -> Bool {
+  Set.of(walk(Program { ..expected, root }, path)).size == 1
+}
+
 pub fn type_at(expected: Program, path: [Move]) -> Type { walk(expected, path)[0].type }
 
 fn kind(type: Type) -> Str {
@@ -88,11 +92,17 @@ fn spellings(expected: Program, path: [Move], at: Int, renames: [Rename]) -> Lis
   for rename in renames {
     end = at + rename.from.size
     if end > path.size or path[at..end] != rename.from { continue }
-    if type_at(expected, path[..at]) != :record(rename.record) { continue }
+    if not goes_through(expected, path, at, rename.record) { continue }
     all.append(spellings(expected, path, end, renames).map(rest => rename.to + rest))
   }
 
   all
+}
+
+// Whether the whole path can be followed by way of a record, which it's in after `at` moves.
+fn goes_through(expected: Program, path: [Move], at: Int, record: Text) -> Bool {
+  walk(expected, path[..at]).any(spot => spot.type == :record(record))
+    and not walk(Program { ..expected, root: record }, path[at..]).is_empty()
 }
 
 fn walk(program: Program, path: [Move]) -> List<Spot> {
