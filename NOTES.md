@@ -20,7 +20,7 @@
 - Ambiguity is judged on the whole path. A name that's repeated is fine if the rest of the path matches under only one, or leads to the same place under both.
 - A field has no priority over one in an anonymous record, and a name has none over its alias.
 - A named nested record is only searched if a path or an alias names it.
-- An alias is matched against the path as it was written, so aliases don't apply to each other.
+- An alias is matched against the path as it was written, so aliases don't apply to each other. It only applies in a record that the whole path goes through.
 - Only the root record is found by its name. If the running version has none of the root's names, every path is missing. If it has two, the binding is refused.
 - An index past the end of the running version's array is a missing field. A flexible array has to be described with the length that may be read.
 - A path or an alias that isn't in the expected types is a mistake in the probe, even if it's optional.

@@ -131,7 +131,7 @@ pub fn Probe.new(expected: Layout, root: Str, requests: [Request], aliases: [Ali
 fn Rewrite.new(expected: Layout, record: Str, path: Str, other: Str) -> Rewrite fails BadProbe {
   if not expected.has_record(record) { fail :unknown_record(record) }
   original = parse(path)
-  _ = only_type(Candidates.at_root(record).after(expected, original), path)
+  _ = only_type(expected, record, original, path)
   Rewrite { record, original, replacement: parse(other) }
 }
 
@@ -142,24 +142,23 @@ fn Query.new(expected: Layout, root: Str, request: Request, rewrites: [Rewrite])
   }
 
   steps = parse(path)
-  var candidates = Candidates.at_root(root), legs = List<Leg>()
+  type = only_type(expected, root, steps, path)
+  scalar = scalar_of(type, expected.pointer_width) else fail :not_a_value(path)
+
+  along = search.types_along(expected, root, steps)
+  var legs = List<Leg>()
   for from, step in steps {
     invariant every leg in legs { leg.from < from and leg.from < leg.to <= steps.size }
 
     legs.push(Leg { from, to: from + 1, steps: [step] })
-    types = candidates.types()
     for rewrite in rewrites {
-      is_in_record = types.any(type => type is :record(name) and name == rewrite.record)
+      is_in_record = along[from].any(each => each is :record(name) and name == rewrite.record)
       if is_in_record and steps[from..].first_items(rewrite.original.size) == rewrite.original {
         legs.push(Leg { from, to: from + rewrite.original.size, steps: rewrite.replacement })
       }
     }
-
-    candidates = candidates.after(expected, [step])
   }
 
-  type = only_type(candidates, path)
-  scalar = scalar_of(type, expected.pointer_width) else fail :not_a_value(path)
   Query {
     path,
     is_optional: request is :optional(_),
@@ -173,8 +172,8 @@ fn parse(path: Str) -> List<Step> fails BadProbe {
   paths.parse(path) catch problem { fail :bad_syntax(problem) }
 }
 
-fn only_type(candidates: Candidates, path: Str) -> Type fails BadProbe {
-  match candidates.types() {
+fn only_type(expected: Layout, record: Str, steps: [Step], path: Str) -> Type fails BadProbe {
+  match Candidates.at_root(record).after(expected, steps).types() {
     [only] => only
     [] => fail :unknown_path(path)
     else => fail :ambiguous_path(path)

@@ -121,6 +121,24 @@ pub fn types_after(layout: Layout, type: Type, step: Step) -> List<Type>? {
   if next.saw_wrong_kind { none } else { next.places.keys() }
 }
 
+// The types that a path goes through, before each step and after the last. Where a name is
+// repeated, that leaves out the fields in which the rest of the path doesn't match.
+pub fn types_along(layout: Layout, root: Str, steps: [Step]) -> List<Set<Type>> {
+  claim result.size == steps.size + 1
+
+  var along: List<Set<Type>> = [Set.of([Type.record(root)])]
+  for at, step in steps {
+    along.push(Set.of(along[at].keys().flat_map(type => types_after(layout, type, step) else [])))
+  }
+
+  for at, step in reverse steps {
+    ahead = copy along[at + 1]
+    along[at].retain(type => (types_after(layout, type, step) else []).any(next => ahead.has(next)))
+  }
+
+  along
+}
+
 // Ends the search, for a path that should lead to a value of this kind.
 pub fn Candidates.outcome(self, layout: Layout, kind: Kind) -> Outcome {
   claim if result is :found(location) { location.scalar.kind() == kind }
