@@ -96,6 +96,15 @@ test mistake {
   "task", "parent->"                 => "\"parent->\" stops being a field path at byte 8"
 }
 
+test "two expected pointers in one place are one field, whatever they point to" {
+  twins = task_with([:field("key", 0, :pointer("task")), :field("key", 0, :opaque_pointer)])
+  probe = Probe(twins, "task", [:required("key")], [:field("task", "key", "cookie")])
+  expect read_numbered(probe, twins) == [:pointer(0x0807_0605_0403_0201)]
+
+  apart = task_with([:field("key", 0, :pointer("task")), :field("key", 8, :opaque_pointer)])
+  expect Probe(apart, "task", [:required("key")]) fails :ambiguous_path("key")
+}
+
 fn probe_for(path: Str, aliases: [Alias]) -> Probe {
   Probe(original(), "task", [:optional(path)], aliases)
 }
