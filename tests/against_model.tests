@@ -185,6 +185,10 @@ fn written(path: [Move]) -> Text {
   pieces.join("")[1..].replace("->.", "->")
 }
 
+fn alias_of(rename: Rename) -> Alias {
+  :field(rename.record, written(rename.from), written(rename.to))
+}
+
 const top = u64.max_value()
 
 // The memory may start at address 0, or cross the last address of either pointer width.
@@ -213,13 +217,17 @@ fn layout_of(program: Program) -> Layout { Layout(program.records, program.point
 fn compare_once(edit rng: Rng) -> List<Text> {
   expected = any_expected(edit rng)
   var running = any_running(edit rng)
-  renames = known_renames.filter(each => {
-    rng.chance(0.25) and model.has_one_meaning(expected, each.record, each.from)
-  })
+  var renames = List<Rename>()
+  for rename in known_renames.filter(_ => rng.chance(0.25)) {
+    if model.has_one_meaning(expected, rename.record, rename.from) {
+      renames.push(rename)
+    } else {
+      expect Probe(layout_of(expected), "node", [], [alias_of(rename)]) fails :ambiguous_path(_)
+    }
+  }
 
   root_aliases = List<Text>.filled(rng.below(3), "vertex")
-  aliases = root_aliases.map(name => Alias.root(name))
-    + renames.map(each => Alias.field(each.record, written(each.from), written(each.to)))
+  aliases = root_aliases.map(name => Alias.root(name)) + renames.map(alias_of)
 
   roots = model.possible_roots(running, root_aliases + ["node"])
   if roots.size > 1 {
@@ -234,9 +242,14 @@ fn compare_once(edit rng: Rng) -> List<Text> {
   var requests = List<Request>(), found = List<(Type, Spot)?>(), outcomes = List<Text>()
   for _ in 0..12 {
     path = any_path(edit rng)
-    if not model.has_one_meaning(expected, "node", path) { continue }
     text = written(path)
     request: Request = if rng.chance(0.5) { :optional(text) } else { :required(text) }
+    if not model.has_one_meaning(expected, "node", path) {
+      expect Probe(layout_of(expected), "node", [request]) fails :ambiguous_path(_)
+      outcomes.push("ambiguous probe")
+      continue
+    }
+
     verdict: Verdict = if roots.is_empty() {
       :missing
     } else {
@@ -331,7 +344,7 @@ test "the random cases reach all four refusals, all eight readings and the rarer
   refusals = ["missing", "wrong_kind", "ambiguous", "ambiguous root"]
   values = ["signed", "unsigned", "float", "pointer"]
   others = ["absent", "cannot fit", "behind a null pointer", "unreadable"]
-  inputs = ["cookie", "items", "grid", "renamed root", "second kind"]
+  inputs = ["cookie", "items", "grid", "renamed root", "second kind", "ambiguous probe"]
   wanted = refusals[..] + values + others + inputs
   expect counts.size == wanted.size
   for name in wanted { expect counts[name] >= 10 }

@@ -21,21 +21,20 @@ pub fn possible_roots(running: Program, names: [Text]) -> List<Text> {
 pub fn judge(expected: Program, running: Program, path: [Move], renames: [Rename]) -> Verdict {
   wanted = kind(type_at(expected, path))
   all = spellings(expected, path, 0, renames)
-  var matches = List<Spot>()
-  for spot in all.flat_map(spelling => walk(running, spelling)) {
-    if kind(spot.type) != wanted { continue }
-
-    // What a pointer points to makes no difference to its value.
-    matches.push_unique(
-      if wanted == "pointer" { Spot { ..spot, type: :opaque_pointer } } else { spot }
-    )
-  }
-
+  spots = all.flat_map(spelling => walk(running, spelling))
+  matches = without_repeats(spots.filter(spot => kind(spot.type) == wanted))
   match matches {
     [] => if has_changed_kind(running, all, wanted) { :wrong_kind } else { :missing }
     [only] => :found(only)
     else => :ambiguous
   }
+}
+
+// What a pointer points to makes no difference to its value.
+fn without_repeats(spots: [Spot]) -> List<Spot> {
+  Set.of(spots.map(spot => {
+    if spot.type is :pointer(_) { Spot { ..spot, type: :opaque_pointer } } else { spot }
+  })).keys()
 }
 
 // Whether the start of a spelling names a field that no spelling with that start has a use for.
@@ -71,7 +70,7 @@ pub fn trips_a_spelling(
 }
 
 pub fn has_one_meaning(expected: Program, root: Text, path: [Move]) -> Bool {
-  Set.of(walk(Program { ..expected, root }, path)).size == 1
+  without_repeats(walk(Program { ..expected, root }, path)).size == 1
 }
 
 pub fn type_at(expected: Program, path: [Move]) -> Type { walk(expected, path)[0].type }
