@@ -109,7 +109,7 @@ type Query { path: Text, is_optional: Bool, step_count: Size, legs: List<Leg>, e
 type Rewrite { record: Text, original: List<Step>, replacement: List<Step> }
   where not original.is_empty() and not replacement.is_empty()
 
-// Only the names and types in `expected` matter, and not its offsets.
+// The offsets in `expected` only matter for telling apart fields that share a name.
 pub fn Probe.new(expected: Layout, root: Str, requests: [Request], aliases: [Alias] = []) -> Probe
     fails BadProbe {
   claim terminates
@@ -173,11 +173,15 @@ fn parse(path: Str) -> List<Step> fails BadProbe {
 }
 
 fn only_type(expected: Layout, record: Str, steps: [Step], path: Str) -> Type fails BadProbe {
-  match Candidates.at_root(record).after(expected, steps).types() {
-    [only] => only
-    [] => fail :unknown_path(path)
-    else => fail :ambiguous_path(path)
-  }
+  candidates = Candidates.at_root(record).after(expected, steps)
+  types = candidates.types()
+  first = types.first() else fail :unknown_path(path)
+
+  // Pointers in one place are read in the same way, whatever they point to.
+  is_one_pointer = types.all(type => type is (:pointer(_) | :opaque_pointer))
+    and candidates.outcome(expected, :pointer) is :found(_)
+  if types.size > 1 and not is_one_pointer { fail :ambiguous_path(path) }
+  first
 }
 
 // Finds each path in the running version. It fails at the first one that can't be bound.
