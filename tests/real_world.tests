@@ -1,7 +1,7 @@
 // Inputs that the model's random cases don't give: a real compiler's record, and extreme sizes.
 import codec
 
-import ../probes { Layout, Member, Memory, Probe, Reading, Record, Request }
+import ../probes { BadLayout, Layout, Member, Memory, Probe, Reading, Record, Request, Type }
 
 fn read_all(layout: Layout, paths: [Str], bytes: [u8]) -> List<Reading> {
   probe = Probe(layout, "task", paths.map(path => Request.required(path)))
@@ -71,6 +71,17 @@ test "anonymous records can be nested 100,000 deep" {
   for _ in 0..depth { member = :anonymous(1, [member]) }
   layout = Layout([Record { name: "task", size: depth + 1, members: [member] }])
   expect read_all(layout, ["pid"], List.filled(depth, u8(0)) + [7]) == [:unsigned(7)]
+}
+
+fn with_dimensions(count: Int) -> Layout {
+  var type = Type.unsigned(8)
+  for _ in 0..count { type = :array(type, 1) }
+  Layout([Record { name: "task", size: 1, members: [:field("grid", 0, type)] }])
+}
+
+test "an array with too many dimensions for the stack is refused" {
+  count = each(1_000_000, 3_000_000)
+  expect with_dimensions(count) fails BadLayout { record: "task", field: "grid", .. }
 }
 
 test "a path can go around a cycle of pointers 1,000 times" {
