@@ -9,9 +9,9 @@ trap 'rm -rf "$folder"' EXIT
 cd "$folder"
 stet new . tool empty > /dev/null
 
-# The three guards are on the stack's depth, and the loop is the one in Layout.shelve.
+# A recursion with no limit would show up here as a guard. The loop is the one in Layout.shelve.
 stet add "$package" local/probes > added 2>&1 || { cat added; exit 1; }
-grep -q 'has 7 calls of `panic`, 3 unproved guards that could panic and 1 loop ' added ||
+grep -q 'has 7 calls of `panic` and 1 loop ' added ||
   { cat added; exit 1; }
 
 cat > src/main.stet <<'END'
