@@ -28,4 +28,4 @@
 - A 64-bit float fits in 32 bits only if nothing is rounded. Infinities and NaNs fit, though a NaN's payload isn't kept.
 - A stored pointer of 0 is null, but the caller may read a root record at address 0.
 - A field is readable if its own bytes are in the memory, even if the rest of its record isn't. Addresses never wrap around.
-- Anonymous records can be nested to any depth, but arrays of arrays only as deep as the stack allows. A type that is millions of levels deep panics in `Layout.new`.
+- Anonymous records can be nested to any depth. An array can have up to 256 dimensions, and a description with more is refused.

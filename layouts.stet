@@ -8,6 +8,10 @@ pub type Width = Int where 1 <= it <= 64  // In bits.
 pub type PointerWidth = Int where it == 32 or it == 64
 pub type BitOffset = Int where 0 <= it <= 8 << 56  // No record is larger than a Size.
 
+// Each dimension of an array takes room on the stack, here and when a type is compared or hashed.
+// This is how many the C++ standard suggests that a compiler should allow.
+pub const max_dimensions = 256
+
 // Describe a boolean, a character or an enum as the integer that stores it.
 pub type Type =
   | signed(Width)
@@ -35,6 +39,7 @@ pub type Flaw =
   | outside_record
   | bit_field_not_integer
   | partial_byte_element
+  | too_many_dimensions
 
 // The field is none if the flaw is in the record itself, or in an anonymous member.
 pub data BadLayout { record: Text, field: Text?, flaw: Flaw }
@@ -48,6 +53,7 @@ BadLayout is Shown {
       :outside_record => "{subject} goes past the end of the record"
       :bit_field_not_integer => "{subject} is a bit field, but not an integer"
       :partial_byte_element => "{subject} is an array whose elements aren't whole bytes"
+      :too_many_dimensions => "{subject} is an array of more than {max_dimensions} dimensions"
     }
   }
 }
@@ -159,7 +165,12 @@ inline fn Layout.add_field(
 ) {
   require bit_offset >= 0
 
-  bit_size = @checked_bit_size(type) catch flaw {
+  bit_size = @checked_bit_size(type) catch problem {
+    flaw = match problem {
+      Flaw(found) => found
+      TooDeep(_) => :too_many_dimensions
+    }
+
     fail BadLayout { record: record.name, field: name, flaw }
   }
 
@@ -171,6 +182,8 @@ inline fn Layout.add_field(
 }
 
 fn Layout.checked_bit_size(self, type: Type) -> Int {
+  max_depth max_dimensions + 1
+
   match type {
     :signed(width) | :unsigned(width) => width
     :float32 => 32

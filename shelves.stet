@@ -3,7 +3,7 @@
 
 import leb128
 
-import ./layouts { Field, Type }
+import ./layouts { Field, Type, max_dimensions }
 
 // A record with more fields than this has them sorted by name, and a smaller one is just scanned.
 const max_scanned = 64
@@ -30,7 +30,7 @@ pub inline fn Shelf.add_field(edit self, name: Str, bit_offset: Int, type: Type)
 
   put_text(edit @bytes, name)
   leb128.put(edit @bytes, u64(bit_offset))
-  put_type(edit @bytes, type)
+  put_type(edit @bytes, type) catch _ { damaged() }
   @open_count = min(@open_count, max_scanned) + 1
 }
 
@@ -91,7 +91,7 @@ fn Shelf.field_at(self, start: Size) -> Field {
   var at: Int = start
   _ = next_text(@bytes, edit at)
   bit_offset = next_number(@bytes, edit at)
-  Field { bit_offset, type: next_type(@bytes, edit at) }
+  Field { bit_offset, type: next_type(@bytes, edit at) catch _ { damaged() } }
 }
 
 // A type starts with a byte. Up to 64 it's a signed width, and up to 128 it's 64 more than an
@@ -105,6 +105,8 @@ const record_tag = 133
 const array_tag = 134
 
 fn put_type(edit bytes: List<u8>, type: Type) {
+  max_depth max_dimensions + 1
+
   match type {
     :signed(width) => bytes.push(u8(width))
     :unsigned(width) => bytes.push(u8(64 + width))
@@ -124,7 +126,7 @@ fn put_type(edit bytes: List<u8>, type: Type) {
 }
 
 fn next_type(bytes: [u8], edit at: Int) -> Type {
-  decreases bytes.size - at
+  max_depth max_dimensions + 1
 
   tag = next_byte(bytes, edit at)
   match tag {
@@ -137,8 +139,6 @@ fn next_type(bytes: [u8], edit at: Int) -> Type {
     shelves.record_tag => :record(next_text(bytes, edit at).utf8_lossy())
     else => {
       count = Size.of(next_number(bytes, edit at)) else damaged()
-
-      // allow(deep-input): it only goes as deep as the type that put_type wrote.
       :array(next_type(bytes, edit at), count)
     }
   }
@@ -184,4 +184,6 @@ inline fn next_byte(bytes: [u8], edit at: Int) -> u8 {
   byte
 }
 
-fn damaged() -> never { panic("a shelf only reads what it wrote") }
+fn damaged() -> never {
+  panic("a shelf only takes checked fields, and reads what it wrote")
+}

@@ -80,8 +80,16 @@ fn with_dimensions(count: Int) -> Layout {
 }
 
 test "an array with too many dimensions for the stack is refused" {
-  count = each(1_000_000, 3_000_000)
-  expect with_dimensions(count) fails BadLayout { record: "task", field: "grid", .. }
+  expect with_dimensions(each(257, 1_000_000, 3_000_000)) fails BadLayout {
+    record: "task",
+    field: "grid",
+    flaw: :too_many_dimensions,
+  }
+}
+
+test "an array with 256 dimensions can be read" {
+  path = "grid" + "[0]".repeat(256)
+  expect read_all(with_dimensions(256), [path], [7]) == [:unsigned(7)]
 }
 
 test "a path can go around a cycle of pointers 1,000 times" {
