@@ -105,6 +105,13 @@ type Query { path: Text, is_optional: Bool, step_count: Size, legs: List<Leg>, e
     every at in 0..later { @legs[at].from <= @legs[later].from }
   }
 
+spec fn Query.is_for(self, request: Request) -> Bool {
+  match request {
+    :required(path) => @path == path and not @is_optional
+    :optional(path) => @path == path and @is_optional
+  }
+}
+
 // A field's alias, once it has been parsed.
 type Rewrite { record: Text, original: List<Step>, replacement: List<Step> }
   where not original.is_empty() and not replacement.is_empty()
@@ -113,6 +120,10 @@ type Rewrite { record: Text, original: List<Step>, replacement: List<Step> }
 pub fn Probe.new(expected: Layout, root: Str, requests: [Request], aliases: [Alias] = []) -> Probe
     fails BadProbe {
   claim terminates
+  claim if succeeds {
+    result.queries.size == requests.size
+      and every slot, request in requests { result.queries[slot].is_for(request) }
+  }
 
   if not expected.has_record(root) { fail :unknown_record(root) }
 
@@ -137,6 +148,8 @@ fn Rewrite.new(expected: Layout, record: Str, path: Str, other: Str) -> Rewrite 
 
 fn Query.new(expected: Layout, root: Str, request: Request, rewrites: [Rewrite]) -> Query
     fails BadProbe {
+  claim if succeeds { result.is_for(request) }
+
   path = match request {
     :required(text) | :optional(text) => text
   }

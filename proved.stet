@@ -1,7 +1,7 @@
 // Laws about the whole package, and code that a caller might write, with the claims it can prove.
 
 import ./meanings { Root }
-import ./probes { Binding, Memory, Reading }
+import ./probes { Alias, Binding, Layout, Memory, Probe, Reading, Request }
 import ./traces { loaded }
 
 // Following a group's pointers, and then making one of its loads, gives what read does.
@@ -31,6 +31,32 @@ pub proof fn no_reading_misleads(binding: Binding, memory: Memory, address: u64,
       else => true
     }
   }
+}
+
+// From start to finish, each request gets one reading, and a required path never reads as absent.
+pub fn inspect(
+  expected: Layout,
+  root: Str,
+  requests: [Request],
+  aliases: [Alias],
+  running: Layout,
+  memory: Memory,
+  address: u64,
+) -> List<Reading> {
+  claim if succeeds {
+    result.size == requests.size and every slot, request in requests {
+      if request is :required(_) { result[slot] is not :absent }
+    }
+  }
+
+  binding = Probe(expected, root, requests, aliases).bind(running)
+  prove every slot in 0..binding.size {
+    (binding.read(memory, address)[slot] is :absent) == binding.absent_slots.has(slot)
+  } by {
+    no_reading_misleads(binding, memory, address, slot)
+  }
+
+  binding.read(memory, address)
 }
 
 // A caller can index by any slot in a binding's public lists.
