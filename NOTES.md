@@ -3,6 +3,7 @@
 ## Open questions
 - **Two candidates at the same offset, with different widths or signs.** SPEC.md only refuses different offsets. These would give different values too, so they're refused as ambiguous. Candidates that would be read in just the same way count as one.
 - **An optional field that's there, but has changed kind.** It isn't missing, and "absent" would hide the change, so it stops the binding. A field of the wrong kind is ignored if another candidate has the right one.
+- **An optional path through a pointer that has become opaque.** The field may still be there, so it isn't absent, and the binding is refused as `wrong_kind`. The alternative is "absent", which would keep the probe's other paths working when debug information loses a record.
 - **What simulated memory is.** It's taken to be one run of little-endian bytes at a base address.
 
 ## Rules that must always hold
@@ -15,17 +16,18 @@
 7. Reading looks up no names and allocates nothing, apart from a place for the readings if the caller doesn't give one. Reading many records reuses that place, and allocates nothing for each record.
 
 ## Other rules
-- The kinds are integer, float, pointer, array and record. Sign and width aren't part of a kind, and nor is what a pointer points to. A record that became a pointer has changed kind, and needs an alias.
+- The kinds are integer, float, pointer, array and record. Sign and width aren't part of a kind, and nor is what a pointer points to, though a path can't go through an opaque one. A record that became a pointer has changed kind, and needs an alias.
 - A field hasn't changed kind if an alias allows the kind that it has. With the alias `cred->uid`, the path `cred.uid` is just missing if `cred` is a record or a pointer, and has no `uid`.
 - Ambiguity is judged on the whole path. A name that's repeated is fine if the rest of the path matches under only one, or leads to the same place under both.
 - A field has no priority over one in an anonymous record, and a name has none over its alias.
 - A named nested record is only searched if a path or an alias names it.
 - An alias is matched against the path as it was written, so aliases don't apply to each other. It only applies in a record that the whole path goes through.
 - Only the root record is found by its name. If the running version has none of the root's names, every path is missing. If it has two, the binding is refused.
+- An index is decimal, even with a leading 0, unlike in C. A path can't name a field that has white space or any of `.->[]` in its name.
 - An index past the end of the running version's array is a missing field. A flexible array has to be described with the length that may be read.
-- A path or an alias that isn't in the expected types is a mistake in the probe, even if it's optional.
+- A path or an alias that isn't in the expected types is a mistake in the probe, even if it's optional. So is one that has two meanings there.
 - The binding is refused for the first path, in the probe's order, that can't be bound.
-- A 64-bit float fits in 32 bits only if nothing is rounded. Infinities and NaNs fit, though a NaN's payload isn't kept.
+- A 64-bit float fits in 32 bits only if nothing is rounded. Infinities and NaNs fit. A NaN's payload is never kept, at either width.
 - A stored pointer of 0 is null, but the caller may read a root record at address 0.
 - A field is readable if its own bytes are in the memory, even if the rest of its record isn't. Addresses never wrap around.
 - Anonymous records can be nested to any depth. An array can have up to 256 dimensions, and a description with more is refused.

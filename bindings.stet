@@ -211,6 +211,7 @@ pub fn Binding.read_each<E>(
 // Like read_each, but on all cores. The addresses are split into runs, and `add` gathers each run's
 // readings in its own copy of `empty`. Then `join` merges each of those into the ones before it.
 // The runs depend only on the number of addresses, so the result is the same on any machine.
+// Joining `empty` has to change nothing, or it will count once for each run.
 pub fn Binding.fold<T: Owned + Copy, E>(
   self,
   memory: Memory,
