@@ -1,10 +1,8 @@
 # Notes
 
 ## Open questions
-- **Two candidates at the same offset, with different widths or signs.** SPEC.md only refuses different offsets. These would give different values too, so they're refused as ambiguous. Candidates that would be read in just the same way count as one.
-- **An optional field that's there, but has changed kind.** It isn't missing, and "absent" would hide the change, so it stops the binding. A field of the wrong kind is ignored if another candidate has the right one.
-- **An optional path through a pointer that has become opaque.** The field may still be there, so it isn't absent, and the binding is refused as `wrong_kind`. The alternative is "absent", which would keep the probe's other paths working when debug information loses a record.
-- **What simulated memory is.** It's taken to be one run of little-endian bytes at a base address.
+- **A walk's path that has several types in one place,** as in a union. The candidates count as one, as they do for a probe. It's enough that one of a link's or a head's is the record that the pointers point to. But if first or next could point to two different records, there's no telling which was stored, so it's refused as of another kind. An opaque pointer beside a typed one is ignored.
+- **A ring whose head is at address 0.** A stored 0 is null, so that walk ends with "null". The alternative is "complete", which a zeroed link would then give too.
 
 ## Rules that must always hold
 1. A probe reads the field that it asked for, wherever that has moved, and never some other field.
@@ -14,8 +12,14 @@
 5. A number is exactly what the program stored, or else I'm told that it cannot fit. One that fits is never refused.
 6. Nothing in the inspected memory can crash the probe, and a bad pointer only spoils the fields behind it.
 7. Reading looks up no names and allocates nothing, apart from a place for the readings if the caller doesn't give one. Reading many records reuses that place, and allocates nothing for each record.
+8. A walk gives just the records that the list links, in order and each once, wherever the links have moved.
+9. A walk ends, and can't crash, whatever is in the memory.
+10. A walk says "complete" only if it gave the whole list.
+11. Walking takes time in proportion to the items given. It looks up no names, and allocates only the place for the addresses.
 
 ## Other rules
+- Two candidates at the same offset are ambiguous if their widths or signs differ. Those that would be read in just the same way count as one.
+- An optional field that has changed kind stops the binding, and so does an optional path through a pointer that has become opaque. A field of the wrong kind is ignored if another candidate has the right one.
 - The kinds are integer, float, pointer, array and record. Sign and width aren't part of a kind, and nor is what a pointer points to, though a path can't go through an opaque one. A record that became a pointer has changed kind, and needs an alias.
 - A field hasn't changed kind if an alias allows the kind that it has. With the alias `cred->uid`, the path `cred.uid` is just missing if `cred` is a record or a pointer, and has no `uid`.
 - Ambiguity is judged on the whole path. A name that's repeated is fine if the rest of the path matches under only one, or leads to the same place under both.
@@ -31,3 +35,12 @@
 - A stored pointer of 0 is null, but the caller may read a root record at address 0.
 - A field is readable if its own bytes are in the memory, even if the rest of its record isn't. Addresses never wrap around.
 - Anonymous records can be nested to any depth. An array can have up to 256 dimensions, and a description with more is refused.
+
+### Walks
+- A walk's paths are found as a probe's are. First and next end at a pointer, and link and head at a record.
+- The owner and the item are each found as a root record is, and don't share their alternative names, even if they're the same record.
+- A refusal is for the first of these that fails: the owner, the item, first, next, link and head. An optional walk with a missing path is absent, unless another path is refused.
+- Once all the paths are found, their types must agree. First and next point to the link's record, or the item's if there's no link. Link isn't behind a pointer, and head is that same record. The first path that breaks this is refused as of another kind or, in the expected types, is a mistake in the walk.
+- An item counts only if its next pointer can be read, so it isn't given if there's a null on the way to that.
+- If first, or then head, can't be reached, there are no items. A head is only compared with, so its own bytes needn't be in the memory.
+- A walk is only "limited" if the following item counts and is new. Any other ending comes first, even with a limit of 0.
