@@ -1,0 +1,153 @@
+// A root record and a path from it, each with the other names that the running version may use.
+
+import ./layouts { Layout, Type }
+import ./paths { Step }
+import ./probes { BadProbe, Refusal }
+import ./search { Candidates }
+import ./spellings { Leg }
+import ./spots { Spots, root_spot }
+
+pub type RootNames { name: Text, aliases: List<Text> = [] }
+  claim not @aliases.has(@name)
+  claim every later in 0..@aliases.size {
+    every at in 0..later { @aliases[at] != @aliases[later] }
+  }
+
+pub fn RootNames.new(expected: Layout, name: Str) -> RootNames fails BadProbe {
+  if not expected.has_record(name) { fail :unknown_record(name) }
+  RootNames { name }
+}
+
+pub fn RootNames.add(edit self, alias: Str) {
+  if alias != @name { @aliases.push_unique(alias) }
+}
+
+// The root is chosen once, or two paths could read the same bytes as two different records.
+pub fn RootNames.name_in(self, running: Layout) -> Text fails Refusal {
+  claim if succeeds {
+    (result == @name or @aliases.has(result)) and every name in [@name] + @aliases {
+      if running.has_record(name) { name == result }
+    }
+  }
+
+  claim if fails refusal {
+    refusal is :ambiguous_root(one, other)
+      and one != other
+      and every name in [one, other] { running.has_record(name) and ([@name] + @aliases).has(name) }
+  }
+
+  match ([@name] + @aliases).filter(name => running.has_record(name)) {
+    [] => @name  // Every path will be missing.
+    [only] => only
+    [one, other, ..] => fail :ambiguous_root(one, other)
+  }
+}
+
+// A field's alias, once it has been parsed.
+pub type Rewrite { record: Text, original: List<Step>, replacement: List<Step> }
+  where not original.is_empty() and not replacement.is_empty()
+
+pub fn Rewrite.new(expected: Layout, record: Str, path: Str, other: Str) -> Rewrite fails BadProbe {
+  if not expected.has_record(record) { fail :unknown_record(record) }
+  original = parse(path)
+  _ = only_type(expected, record, original, path)
+  Rewrite { record, original, replacement: parse(other) }
+}
+
+pub fn parse(path: Str) -> List<Step> fails BadProbe {
+  paths.parse(path) catch problem { fail :bad_syntax(problem) }
+}
+
+pub fn only_type(expected: Layout, record: Str, steps: [Step], path: Str) -> Type fails BadProbe {
+  candidates = Candidates.at_root(record).after(expected, steps)
+  types = candidates.types()
+  first = types.first() else fail :unknown_path(path)
+
+  // Pointers in one place are read in the same way, whatever they point to.
+  is_one_pointer = types.all(type => type is (:pointer(_) | :opaque_pointer))
+    and candidates.outcome(expected, :pointer) is :found(_)
+  if types.size > 1 and not is_one_pointer { fail :ambiguous_path(path) }
+  first
+}
+
+// A path and its alternatives.
+pub type Route { pub readonly path: Text, step_count: Size, legs: List<Leg> }
+  where every leg in legs { leg.from < leg.to <= step_count }
+  // The legs are in order of where they start.
+  claim every later in 0..@legs.size {
+    every at in 0..later { @legs[at].from <= @legs[later].from }
+  }
+
+pub fn Route.new(
+  expected: Layout,
+  root: Str,
+  path: Str,
+  steps: [Step],
+  rewrites: [Rewrite],
+) -> Route {
+  claim result.path == path
+
+  along = search.types_along(expected, root, steps)
+  var legs = List<Leg>()
+  for from, step in steps {
+    invariant every leg in legs { leg.from < from and leg.from < leg.to <= steps.size }
+
+    legs.push(Leg { from, to: from + 1, steps: [step] })
+    for rewrite in rewrites {
+      is_in_record = along[from].any(each => each is :record(name) and name == rewrite.record)
+      if is_in_record and steps[from..].first_items(rewrite.original.size) == rewrite.original {
+        legs.push(Leg { from, to: from + rewrite.original.size, steps: rewrite.replacement })
+      }
+    }
+  }
+
+  Route { path, step_count: steps.size, legs }
+}
+
+// Everywhere that the whole path could lead, by any mix of names.
+pub spec fn Route.ends(self, running: Layout, root: Text) -> Spots {
+  @spots(running, root, @step_count, @legs.size)
+}
+
+// Everywhere that the first n steps could lead, by any mix of names, if they end with one of the
+// first `count` legs.
+spec fn Route.spots(self, running: Layout, root: Text, n: Int, count: Int) -> Spots {
+  require 0 <= n, 0 <= count <= @legs.size
+  decreases (n, count)
+
+  if n == 0 { return Spots { all: [root_spot(root)] } }
+  if count == 0 { return Spots { all: [] } }
+  leg = @legs[count - 1]
+  earlier = @spots(running, root, n, count - 1)
+  if leg.to != n { return earlier }
+  Spots {
+    all: earlier.all + @spots(running, root, leg.from, @legs.size).after(running, leg.steps).all,
+  }
+}
+
+pub fn Route.search(self, running: Layout, root: Str) -> Candidates {
+  claim result.stands_for(@ends(running, root))
+
+  // reached[n] has the places that the first n steps could mean, by any mix of names.
+  var reached = List.filled(@step_count + 1, Candidates.empty())
+  reached[0] = Candidates.at_root(root)
+  for at, leg in @legs {
+    invariant every n, candidates in reached { candidates.stands_for(@spots(running, root, n, at)) }
+
+    // No later leg ends where this one starts.
+    prove every count in at..@legs.size + 1 {
+      @spots(running, root, leg.from, count) == @spots(running, root, leg.from, at)
+    }
+
+    arrivals = reached[leg.from].after(running, leg.steps)
+    reached[leg.to].merge(arrivals)
+  }
+
+  reached[@step_count]
+}
+
+// A field that one spelling can't use hasn't changed kind if another spelling can.
+pub fn Route.aliases_allow_kinds(self, running: Layout, root: Str) -> Bool {
+  has_aliases = @legs.size > @step_count
+  has_aliases and spellings.all_come_to_nothing(@legs, running, root)
+}
