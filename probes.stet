@@ -177,7 +177,7 @@ spec fn Query.is_missing(self, running: Layout, root: Text) -> Bool {
   spots = @route.ends(running, root).all
   spots.is_empty()
     or (Outcome.wrong_kind.is_right_for(running, @expected.kind(), spots)
-      and @route.aliases_allow_kinds(running, root))
+      and @route.keeps_its_kinds(running, root))
 }
 
 spec fn Query.can_bind(self, running: Layout, root: Text) -> Bool {

@@ -1,5 +1,6 @@
 // A root record and a path from it, each with the other names that the running version may use.
 
+import ./changes { Search }
 import ./layouts { Layout, Type }
 import ./paths { Step }
 import ./probes { BadProbe, Refusal }
@@ -72,7 +73,7 @@ pub fn only_type(expected: Layout, record: Str, steps: [Step], path: Str) -> Typ
 
 // A path and its alternatives.
 pub type Route { pub readonly path: Text, step_count: Size, legs: List<Leg> }
-  where every leg in legs { leg.from < leg.to <= step_count }
+  where every leg in legs { leg.to <= step_count }
   // The legs are in order of where they start.
   claim every later in 0..@legs.size {
     every at in 0..later { @legs[at].from <= @legs[later].from }
@@ -90,7 +91,7 @@ pub fn Route.new(
   along = search.types_along(expected, root, steps)
   var legs = List<Leg>()
   for from, step in steps {
-    invariant every leg in legs { leg.from < from and leg.from < leg.to <= steps.size }
+    invariant every leg in legs { leg.from < from and leg.to <= steps.size }
 
     legs.push(Leg { from, to: from + 1, steps: [step] })
     for rewrite in rewrites {
@@ -146,8 +147,17 @@ pub fn Route.search(self, running: Layout, root: Str) -> Candidates {
   reached[@step_count]
 }
 
+// It leads nowhere at all, or it has aliases and they allow for each field that it meets.
+pub spec fn Route.keeps_its_kinds(self, running: Layout, root: Text) -> Bool {
+  @ends(running, root).all.is_empty()
+    or (@legs.size > @step_count
+      and Search { legs: @legs, layout: running, root }.allows_every_kind())
+}
+
 // A field that one spelling can't use hasn't changed kind if another spelling can.
 pub fn Route.aliases_allow_kinds(self, running: Layout, root: Str) -> Bool {
+  claim if not @ends(running, root).all.is_empty() { result == @keeps_its_kinds(running, root) }
+
   has_aliases = @legs.size > @step_count
   has_aliases and spellings.all_come_to_nothing(@legs, running, root)
 }

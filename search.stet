@@ -5,7 +5,7 @@ part proofs/search
 import ./layouts { BitOffset, Layout, Type }
 import ./paths { Step }
 import ./scalars { Kind, Scalar, scalar_of }
-import ./spots { Spot, Spots, arrival, next_spots, parts, root_spot, suits }
+import ./spots { Spot, Spots, arrival, leads_to, next_spots, parts, root_spot, suits }
 
 // To reach a field, start at the root record and follow the pointer at each of these byte offsets
 // in turn. The field's own offset counts from where the last of them points.
@@ -116,8 +116,20 @@ pub fn Candidates.types(self) -> List<Type> { @all_places().map(place => place.t
 
 // The types that a step leads to from a value of this type, or none if that's of the wrong kind.
 pub fn types_after(layout: Layout, type: Type, step: Step) -> List<Type>? {
+  claim (result is not none) == suits(step, type)
+  claim if result is some(types) {
+    every to: Type { types.has(to) == leads_to(layout, type, step, to) }
+  }
+
   var next = Candidates {}
   next.add_step(layout, Place { pointers: [], bit_offset: 0, type }, step)
+  prove next.saw_wrong_kind == next.has(none)
+  prove next_spots(layout, Spot { pointers: [], bit_offset: 0, type }, step).has(none)
+    == not suits(step, type)
+  prove every to, places in next.places { leads_to(layout, type, step, to) } by {
+    prove next.has(places[0].spot())
+  }
+
   if next.saw_wrong_kind { none } else { next.places.keys() }
 }
 

@@ -47,6 +47,10 @@ pub spec fn parts(layout: Layout, type: Type, step: Step) -> [Part] {
   }
 }
 
+pub spec fn leads_to(layout: Layout, from: Type, step: Step, to: Type) -> Bool {
+  any part in parts(layout, from, step) { part.type == to }
+}
+
 pub spec fn arrival(from: Spot, step: Step, part: Part) -> Spot {
   if step is :follow {
     Spot {
