@@ -13,9 +13,18 @@ pub data Location { pointers: List<Size>, bit_offset: BitOffset, scalar: Scalar 
 
 Location is Shown {
   fn text(self) -> Text {
+    "{Site { pointers: @pointers, bit_offset: @bit_offset }} as {@scalar}"
+  }
+}
+
+// Like a Location, but for one of a walk's pointers or nested records.
+pub data Site { pointers: List<Size>, bit_offset: BitOffset }
+
+Site is Shown {
+  fn text(self) -> Text {
     route = @pointers.map(offset => "byte {offset} -> ").join("")
     bit = if @bit_offset % 8 == 0 { "" } else { " bit {@bit_offset % 8}" }
-    "{route}byte {@bit_offset / 8}{bit} as {@scalar}"
+    "{route}byte {@bit_offset / 8}{bit}"
   }
 }
 

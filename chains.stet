@@ -1,0 +1,107 @@
+// Follows a linked list through memory, once the places of its links are known.
+
+import ./layouts { PointerWidth }
+import ./memories { Memory }
+import ./search { Site }
+
+// Where a version keeps a list's links. First and head are in the owner, and next is in an item.
+// The pointers point `link_offset` bytes into an item.
+pub data Links {
+  pointer_width: PointerWidth,
+  first: Site,
+  next: Site,
+  link_offset: Size,
+  head: Site?,
+}
+
+pub type Ending =
+  | absent      // The walk is optional, and the running version doesn't have one of its paths.
+  | complete    // It reached the head, or a null if there's no head.
+  | null        // It met a null on the way to first, head or next, or where a ring should go on.
+  | unreadable  // A pointer that it needs is outside the memory, or an item would start below 0.
+  | looped      // The following item has already been given.
+  | limited     // The following item counts and is new, but the limit has been reached.
+
+// The addresses of the items that were found, in list order, and why there are no more.
+pub data Walked { addresses: List<u64>, ending: Ending }
+
+// It has no links if it's absent.
+pub type BoundWalk { internal readonly links: Links? }
+
+internal fn BoundWalk.new(take links: Links?) -> BoundWalk { BoundWalk { links } }
+
+// Finds up to `limit` items, in the list of the owner record at an address.
+pub fn BoundWalk.walk(self, memory: Memory, owner: u64, limit: Size) -> Walked {
+  links = @links else return Walked { addresses: [], ending: :absent }
+  var addresses = List<u64>()
+  ending = links.gather(memory, owner, limit, edit addresses) catch damage { damage }
+  Walked { addresses, ending }
+}
+
+fn Links.gather(self, memory: Memory, owner: u64, limit: Size, edit addresses: List<u64>) -> Ending
+    fails Ending {
+  var pointer = @pointer_at(memory, owner, @first)
+
+  // An address never wraps around, so no pointer reaches a head that's past the last one.
+  head: i128? = if @head is some(site) {
+    i128(@record_with(memory, owner, site)) + site.bit_offset / 8
+  } else {
+    none
+  }
+
+  // After one repeat, every item is a repeat. So it's enough to look for one each time that the
+  // addresses have doubled, which takes linear time in all, and needs no set of those that were
+  // seen.
+  var next_look = 1
+  loop {
+    if pointer == 0 {
+      return if head is none { :complete } else { :null }
+    }
+
+    if head == i128(pointer) { return :complete }
+    if pointer < u64(@link_offset) { return :unreadable }
+    item = pointer - u64(@link_offset)
+    pointer = @pointer_at(memory, item, @next)
+
+    if addresses.size == min(next_look, limit) {
+      if addresses.find(item) is some(at) {
+        addresses.truncate(count_before_repeats(addresses, at))
+        return :looped
+      }
+
+      if addresses.size == limit { return :limited }
+      next_look *= 2
+    }
+
+    addresses.push(item)
+  }
+}
+
+// The item that follows these addresses is also the one at `at`, so they may have gone around a
+// loop more than once.
+fn count_before_repeats(addresses: [u64], at: Size) -> Size {
+  require at < addresses.size
+
+  period = 1 + (addresses[at + 1..].find(addresses[at]) else addresses.size - at - 1)
+  var count = at + period
+  while count > period and addresses[count - 1] == addresses[count - 1 - period] { count -= 1 }
+  count
+}
+
+// Returns the number that's stored there, even if it's 0.
+fn Links.pointer_at(self, memory: Memory, root: u64, site: Site) -> u64 fails Ending {
+  record = @record_with(memory, root, site)
+  memory.bits_at(record, site.bit_offset / 8, site.bit_offset % 8, @pointer_width)
+    else fail :unreadable
+}
+
+// Follows the pointers on the way to a site.
+fn Links.record_with(self, memory: Memory, root: u64, site: Site) -> u64 fails Ending {
+  var record = root
+  for offset in site.pointers {
+    record = memory.bits_at(record, offset, 0, @pointer_width) else fail :unreadable
+    if record == 0 { fail :null }
+  }
+
+  record
+}

@@ -1,0 +1,82 @@
+import sim
+
+fn site(offset: Size, take pointers: List<Size> = []) -> Site {
+  Site { pointers, bit_offset: 8 * offset }
+}
+
+// Each record is just its pointer.
+fn plain() -> Links {
+  Links { pointer_width: 64, first: site(0), next: site(0), link_offset: 0, head: none }
+}
+
+fn bytes_of(words: [u64]) -> List<u8> { words.flat_map(word => copy word.le_bytes()[..]) }
+
+// The owner is the first word.
+fn walk_words(links: Links, base: u64, words: [u64], limit: Size = 100) -> (List<u64>, Ending) {
+  bytes = bytes_of(words)
+  walked = BoundWalk(links).walk(Memory { base, bytes }, base, limit)
+  (walked.addresses, walked.ending)
+}
+
+// The addresses of some items that come one after another, after an owner at 0.
+fn in_a_row(count: Size) -> List<u64> { List.filled_by(count, at => u64(8 * (at + 1))) }
+
+test "a loop of any size is cut where it first repeats, wherever it starts and whatever the limit" {
+  items = in_a_row(each(1..=36))
+  for back in items {
+    for limit in 0..2 * items.size + 2 {
+      ending: Ending = if limit < items.size { :limited } else { :looped }
+      expect walk_words(plain(), 0, items + [back], limit) == (items.first_items(limit), ending)
+    }
+
+    expect walk_words(plain(), 0, items + [back], Size.largest()) == (items, :looped)
+  }
+}
+
+test "a list that ends isn't limited, even at its limit" {
+  items = in_a_row(each(0..=9))
+  expect walk_words(plain(), 0, items + [0], items.size) == (items, :complete)
+  expect walk_words(plain(), 0, items + [999], items.size) == (items, :unreadable)
+}
+
+test "an item doesn't count if there's a null on the way to its next pointer" {
+  links = Links { ..plain(), next: site(0, [0]) }
+  expect walk_words(links, 0, [8, 16, 24, 0]) == ([8], :null)
+  expect walk_words(links, 0, [8, 16, 24, 32, 0]) == ([8, 24], :complete)
+}
+
+test "first is reached before head, and both before any item" {
+  links = Links { ..plain(), first: site(0, [0]), head: site(0, [8, 0]) }
+  expect walk_words(links, 0, [999, 0]) == ([], :unreadable)
+  expect walk_words(links, 0, [0, 999]) == ([], :null)
+  expect walk_words(links, 0, [16, 999, 0]) == ([], :unreadable)
+  expect walk_words(links, 0, [16, 0, 16]) == ([], :null)
+}
+
+test "a stored 0 is null, even if the head is at address 0" {
+  expect walk_words(Links { ..plain(), head: site(0) }, 0, [8, 0]) == ([8], :null)
+}
+
+test "an item may start at address 0 or outside the memory, but not below 0" {
+  links = Links { ..plain(), next: site(16), link_offset: 16 }
+  expect walk_words(links, 8, [16, 0]) == ([0], :complete)
+  expect walk_words(links, 8, [15, 0]) == ([], :unreadable)
+}
+
+test "a head past the last address doesn't wrap around" {
+  links = Links { ..plain(), head: site(24) }
+  expect walk_words(links, u64.max_value() - 7, [16]) == ([], :unreadable)
+}
+
+test "a walk allocates no more than a list that its addresses are pushed on" {
+  items = in_a_row(each(0, 1, 5, 63, 64, 65, 1000))
+  bytes = bytes_of(items + [each(u64(0), 8, u64(8 * items.size))])
+  (bound, memory) = (BoundWalk(plain()), Memory { base: 0, bytes })
+  var pushed = List<u64>(), count = 0
+  for_pushing = sim.bytes_allocated(() => for item in items { pushed.push_unique(item) })
+  for_walking =
+    sim.bytes_allocated(() => { count = bound.walk(memory, 0, Size.largest()).addresses.size })
+
+  expect count == pushed.size
+  expect for_walking <= for_pushing
+}
