@@ -5,6 +5,7 @@ pub module
 must only panic explicitly
 
 import ./bindings
+import ./chains
 import ./layouts
 import ./loads { Target }
 import ./memories
@@ -12,6 +13,7 @@ import ./paths
 import ./routes { Rewrite, RootNames, Route, only_type, parse }
 import ./scalars { scalar_of }
 import ./search { Outcome }
+import ./walks
 
 pub type BitOffset = layouts.BitOffset
 
@@ -32,6 +34,17 @@ pub type Load = loads.Load
 pub type Scalar = scalars.Scalar
 pub type Location = search.Location
 pub type BadSyntax = paths.BadSyntax
+
+pub type Walk = walks.Walk
+pub type WalkRequest = walks.WalkRequest
+pub type WalkAlias = walks.WalkAlias
+pub type Role = walks.Role
+pub type BadWalk = walks.BadWalk
+pub type WalkRefusal = walks.WalkRefusal
+pub type Site = search.Site
+pub type BoundWalk = chains.BoundWalk
+pub type Walked = chains.Walked
+pub type Ending = chains.Ending
 
 // Each holds a path from the root record to a number or a pointer, such as
 // `parent->times[1].nanos`.
@@ -152,7 +165,7 @@ pub fn Probe.bind(self, running: Layout) -> Binding fails Refusal {
     any query in @queries { not query.can_bind(running, root) }
   }
 
-  root = @root.name_in(running)
+  root = @root.name_in(running) catch roots { fail :ambiguous_root(roots.one, roots.other) }
   var targets = List<Target?>()
   for slot, query in @queries {
     invariant targets.size == slot

@@ -3,7 +3,7 @@
 import ./changes { Search }
 import ./layouts { Layout, Type }
 import ./paths { Step }
-import ./probes { BadProbe, Refusal }
+import ./probes { BadProbe }
 import ./search { Candidates }
 import ./spellings { Leg }
 import ./spots { Spots, root_spot }
@@ -23,24 +23,26 @@ pub fn RootNames.add(edit self, alias: Str) {
   if alias != @name { @aliases.push_unique(alias) }
 }
 
+pub data TwoRoots { one: Text, other: Text }
+
 // The root is chosen once, or two paths could read the same bytes as two different records.
-pub fn RootNames.name_in(self, running: Layout) -> Text fails Refusal {
+pub fn RootNames.name_in(self, running: Layout) -> Text fails TwoRoots {
   claim if succeeds {
     (result == @name or @aliases.has(result)) and every name in [@name] + @aliases {
       if running.has_record(name) { name == result }
     }
   }
 
-  claim if fails refusal {
-    refusal is :ambiguous_root(one, other)
-      and one != other
-      and every name in [one, other] { running.has_record(name) and ([@name] + @aliases).has(name) }
+  claim if fails roots {
+    roots.one != roots.other and every name in [roots.one, roots.other] {
+      running.has_record(name) and ([@name] + @aliases).has(name)
+    }
   }
 
   match ([@name] + @aliases).filter(name => running.has_record(name)) {
     [] => @name  // Every path will be missing.
     [only] => only
-    [one, other, ..] => fail :ambiguous_root(one, other)
+    [one, other, ..] => fail TwoRoots { one, other }
   }
 }
 

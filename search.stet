@@ -220,6 +220,40 @@ fn choose(matches: [Location], saw_wrong_kind: Bool) -> Outcome {
   :ambiguous(first, other)
 }
 
+// What one of a walk's paths should lead to.
+pub type Goal = pointer | record
+
+// With a site come the names of the records that are there, or are pointed to from there. A union
+// can have several, and an opaque pointer has none.
+pub type WalkOutcome = found(Site, List<Text>) | ambiguous(Site, Site) | wrong_kind | missing
+
+// Like outcome, for one of a walk's paths.
+pub fn Candidates.walk_outcome(self, goal: Goal) -> WalkOutcome {
+  places = @all_places()
+  matches = places.filter(place => match goal {
+    :pointer => place.type is (:pointer(_) | :opaque_pointer)
+    :record => place.type is :record(_)
+  })
+
+  first = matches.first() else {
+    return if @saw_wrong_kind or not places.is_empty() { :wrong_kind } else { :missing }
+  }
+
+  site = first.site()
+  if matches.first_where(place => place.site() != site) is some(other) {
+    return :ambiguous(site, other.site())
+  }
+
+  records = matches.filter_map(place => match place.type {
+    :pointer(record) | :record(record) => some(Text(record))
+    else => none
+  })
+
+  :found(site, records)
+}
+
+fn Place.site(self) -> Site { Site { pointers: @pointers, bit_offset: @bit_offset } }
+
 // Two places of a type are enough to keep, and keeping them all could take exponential time.
 fn Candidates.add(edit self, take place: Place) {
   claim @covers(place.spot())

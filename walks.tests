@@ -1,0 +1,240 @@
+import ./chains { Ending }
+import ./layouts { Member, Record, Type }
+import ./memories { Memory }
+import ./probes { Probe }
+import ./scalars { Reading }
+
+const list_head = Type.record("list_head")
+
+fn kernel(next_at: Size, size: Size, take members: List<Member>, others: [Record] = []) -> Layout {
+  pointer = Type.pointer("list_head")
+  links: List<Member> = [:field("next", next_at, pointer), :field("prev", 8 - next_at, pointer)]
+  records: List<Record> = [
+    Record { name: "list_head", size: 16, members: links },
+    Record { name: "task", size, members },
+  ]
+
+  Layout(records + others)
+}
+
+fn expected_kernel() -> Layout {
+  kernel(0, 40, [
+    :field("pid", 0, :signed(32)),
+    :field("children", 8, list_head),
+    :field("sibling", 24, list_head),
+  ])
+}
+
+fn running_with(members: [Member], others: [Record] = []) -> Layout {
+  kernel(8, 64, members + [:field("pid", 48, :signed(32))], others)
+}
+
+const sibling = Member.anonymous(8, [:field("sibling", 8, list_head)])
+const children = Member.field("children", 32, list_head)
+
+const ring = WalkRequest {
+  owner: "task",
+  item: "task",
+  first: "children.next",
+  next: "sibling.next",
+  link: "sibling",
+  head: "children",
+}
+
+const optional_ring = WalkRequest { ..ring, is_optional: true }
+const all_three: List<u64> = [0x1080, 0x1040, 0x10c0]
+
+// Each change is an address, and the pointer to store there.
+fn ring_bytes(changes: [(Int, u64)] = []) -> List<u8> {
+  pointers: List<(Int, u64)> = [
+    (0x1028, 0x1090),
+    (0x1098, 0x1050),
+    (0x1058, 0x10d0),
+    (0x10d8, 0x1020),
+  ]
+  var bytes = List.filled(256, u8(0))
+  for (address, pointer) in pointers + changes { bytes.store_le64(address - 0x1000, pointer) }
+  for at, address in [0x10b0, 0x1070, 0x10f0] { bytes.store_le32(address - 0x1000, u32(7 + at)) }
+  bytes
+}
+
+fn walked(
+  bound: BoundWalk,
+  changes: [(Int, u64)] = [],
+  limit: Size = 100,
+  owner: u64 = 0x1000,
+) -> (List<u64>, Ending) {
+  bytes = ring_bytes(changes)
+  found = bound.walk(Memory { base: 0x1000, bytes }, owner, limit)
+  (found.addresses, found.ending)
+}
+
+fn bound_ring() -> BoundWalk {
+  Walk(expected_kernel(), ring).bind(running_with([sibling, children]))
+}
+
+test "a ring gives its items, ready for a probe" {
+  bound = bound_ring()
+  expect walked(bound, limit: each(3, 100)) == (all_three, :complete)
+  expect walked(bound, limit: 2) == (all_three[..2], :limited)
+  expect walked(bound, limit: 0) == ([], :limited)
+  expect walked(bound, [(0x1028, 0x1020)], each(0, 100)) == ([], :complete)
+
+  probe = Probe(expected_kernel(), "task", [:required("pid")])
+  var pids = List<Reading>()
+  bytes = ring_bytes()
+  probe.bind(running_with([sibling, children]))
+    .read_each(Memory { base: 0x1000, bytes }, walked(bound).0, (_, row) => pids.extend(row))
+  expect pids == [:signed(7), :signed(8), :signed(9)]
+}
+
+test "a damaged ring gives the items before the damage" {
+  bound = bound_ring()
+  wild = each(u64(0xdead_0000_0000_0100), 8)
+  expect walked(bound, [(0x1058, wild)], each(2, 100)) == (all_three[..2], :unreadable)
+  expect walked(bound, [(0x1058, 0)]) == (all_three[..2], :null)
+  expect walked(bound, [(0x10d8, 0x1050)], each(3, 100)) == (all_three, :looped)
+  expect walked(bound, owner: 0x2000) == ([], :unreadable)
+}
+
+fn refusal(walk: Walk, running: Layout) -> Text {
+  _ = walk.bind(running) catch e { return "{e}" }
+  "bound"
+}
+
+test "a renamed link is missing, unless it has an alias" {
+  renamed = running_with([:anonymous(8, [:field("peers", 8, list_head)]), children])
+  expect Walk(expected_kernel(), ring).bind(renamed) fails :missing("sibling.next")
+  expect walked(Walk(expected_kernel(), optional_ring).bind(renamed)) == ([], :absent)
+
+  walk = Walk(expected_kernel(), each(ring, optional_ring), [:field("task", "sibling", "peers")])
+  expect walked(walk.bind(renamed)) == (all_three, :complete)
+  both = running_with([:field("sibling", 16, list_head), :field("peers", 0, list_head), children])
+  expect walk.bind(both) fails :ambiguous("sibling.next", _, _)
+  expect refusal(walk, both) == "sibling.next is ambiguous: it could be byte 24, or byte 8"
+}
+
+// The running task has a pointer to a family, which has the moved field.
+fn with_family(stays: Member, moved: Str) -> Layout {
+  family = Record { name: "family", size: 32, members: [:field(moved, 16, list_head)] }
+  running_with([:field("family", 0, :pointer("family")), stays], [family])
+}
+
+test "a head can move behind a pointer, but a link can't" {
+  walk = Walk(expected_kernel(), ring, [:field("task", "children", "family->children")])
+  bound = walk.bind(with_family(sibling, "children"))
+  expect walked(bound, [(0x1000, 0x1010)]) == (all_three, :complete)
+  expect walked(bound, [(0x1000, 0)]) == ([], :null)
+
+  moved = Walk(expected_kernel(), ring, [:field("task", "sibling", "family->sibling")])
+  expect moved.bind(with_family(children, "sibling")) fails :wrong_kind("sibling")
+}
+
+test "a walk whose expected types don't agree is a mistake" {
+  types = expected_kernel()
+  expect Walk(types, WalkRequest { ..ring, link: none }) fails :wrong_kind(:first, "children.next")
+  expect Walk(types, WalkRequest { ..ring, next: "pid" }) fails :wrong_kind(:next, "pid")
+  expect Walk(types, WalkRequest { ..ring, link: "pid" }) fails :wrong_kind(:link, "pid")
+  expect Walk(types, WalkRequest { ..ring, head: "children.next" }) fails :wrong_kind(
+    :head,
+    "children.next",
+  )
+  expect "{BadWalk.wrong_kind(:link, "pid")}"
+    == "pid can't be the walk's link, which is a nested record that isn't behind a pointer"
+}
+
+test "a misspelled record, path or alias is a mistake, even in an optional walk" {
+  types = expected_kernel()
+  expect Walk(types, WalkRequest { ..optional_ring, item: "tsak" }) fails :bad_path(
+    :unknown_record("tsak")
+  )
+  expect Walk(types, WalkRequest { ..optional_ring, head: "kids" }) fails :bad_path(
+    :unknown_path("kids")
+  )
+  expect Walk(types, WalkRequest { ..optional_ring, link: "" }) fails :bad_path(:bad_syntax(_))
+  expect Walk(types, optional_ring, [:field("task", "sibing", "peers")]) fails :bad_path(
+    :unknown_path("sibing")
+  )
+}
+
+test "a missing path doesn't hide a later one's refusal from an optional walk" {
+  changed = running_with([:field("sibling", 8, :pointer("list_head"))])
+  expect Walk(expected_kernel(), ring).bind(changed) fails :missing("children.next")
+  expect Walk(expected_kernel(), optional_ring).bind(changed) fails :wrong_kind("sibling.next")
+}
+
+test "a link is ambiguous if it's in two places, even if next is only in one" {
+  empty = Record { name: "empty", size: 0, members: [] }
+  twin_at = each(0, 16)
+  running = running_with([:field("sibling", twin_at, :record("empty")), sibling, children], [empty])
+  walk = Walk(expected_kernel(), ring)
+  if twin_at == 16 {
+    expect walked(walk.bind(running)) == (all_three, :complete)
+  } else {
+    expect walk.bind(running) fails :ambiguous("sibling", _, _)
+  }
+}
+
+fn thread_walk(is_optional: Bool = false, aliases: [WalkAlias] = []) -> Walk {
+  records: List<Record> = [
+    Record { name: "process", size: 4, members: [:field("threads", 0, :pointer("thread"))] },
+    Record { name: "thread", size: 4, members: [:field("next", 0, :pointer("thread"))] },
+  ]
+
+  request = WalkRequest {
+    owner: "process",
+    item: "thread",
+    first: "threads",
+    next: "next",
+    is_optional,
+  }
+
+  Walk(Layout(records, 32), request, aliases + [:item("lwp")])
+}
+
+fn lwp_with(take members: List<Member>, others: [Record] = []) -> Layout {
+  records: List<Record> = [
+    Record { name: "process", size: 8, members: [:field("threads", 0, :pointer("lwp"))] },
+    Record { name: "lwp", size: 16, members },
+    Record { name: "node", size: 8, members: [:field("next", 0, :pointer("node"))] },
+  ]
+
+  Layout(records + others)
+}
+
+const next_lwp = Member.field("next", 8, :pointer("lwp"))
+
+test "a plain list is followed at the running version's width" {
+  var bytes = List.filled(48, u8(0))
+  bytes.store_le64(0, 0x1_0000_0020)
+  bytes.store_le64(0x28, 0x1_0000_0010)
+  memory = Memory { base: 0x1_0000_0000, bytes }
+  found = thread_walk().bind(lwp_with([next_lwp])).walk(memory, 0x1_0000_0000, 100)
+  expect found.addresses == [0x1_0000_0020, 0x1_0000_0010] and found.ending == :complete
+}
+
+test "a list that changed its style is refused, even if it's optional" {
+  walk = thread_walk(each(false, true), [:field("thread", "next", "node.next")])
+  expect walk.bind(lwp_with([:field("node", 8, :record("node"))])) fails :wrong_kind("next")
+}
+
+test "next has to point to just one record" {
+  walk = thread_walk(true)
+  opaque = Member.field("next", 8, :opaque_pointer)
+  expect refusal(walk, lwp_with([opaque, next_lwp])) == "bound"
+  expect walk.bind(lwp_with([opaque])) fails :wrong_kind("next")
+  expect walk.bind(lwp_with([next_lwp, :field("next", 8, :pointer("node"))])) fails :wrong_kind(
+    "next"
+  )
+}
+
+test "the owner and the item have their own names, and only one of each may exist" {
+  walk = thread_walk(true, [:owner("proc")])
+  expect walk.bind(
+    lwp_with([next_lwp], [Record { name: "proc", size: 0, members: [] }])
+  ) fails :ambiguous_root("process", "proc")
+  expect walk.bind(
+    lwp_with([next_lwp], [Record { name: "thread", size: 0, members: [] }])
+  ) fails :ambiguous_root("thread", "lwp")
+  expect thread_walk().bind(Layout([])) fails :missing("threads")
+}
