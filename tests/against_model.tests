@@ -2,7 +2,7 @@
 import random { Rng }
 
 import ../probes { Alias, Binding, Layout, Member, Memory, Probe, Reading, Record, Request, Type }
-import ./model { Move, Program, Rename, Spot, Verdict }
+import ./model { Move, Program, Rename, Spot, Verdict, written }
 import ./plain { exactly }
 
 // Those of numbers and pointers come first.
@@ -174,16 +174,6 @@ const known_renames: List<Rename> = [
   Rename { record: "part", from: [:name("items"), :item(2)], to: [:name("items")] },
   Rename { record: "node", from: [:name("count")], to: [:name("count"), :name("total")] },
 ]
-
-fn written(path: [Move]) -> Text {
-  pieces = path.map(move => match move {
-    :name(name) => ".{name}"
-    :item(index) => "[{index}]"
-    :arrow => "->"
-  })
-
-  pieces.join("")[1..].replace("->.", "->")
-}
 
 fn alias_of(rename: Rename) -> Alias {
   :field(rename.record, written(rename.from), written(rename.to))

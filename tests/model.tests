@@ -13,6 +13,16 @@ pub data Spot { offsets: List<Int>, type: Type }
 
 pub type Verdict = found(Spot) | ambiguous | wrong_kind | missing
 
+pub fn written(path: [Move]) -> Text {
+  pieces = path.map(move => match move {
+    :name(name) => ".{name}"
+    :item(index) => "[{index}]"
+    :arrow => "->"
+  })
+
+  pieces.join("")[1..].replace("->.", "->")
+}
+
 // Returns the records that the probe could take for its root.
 pub fn possible_roots(running: Program, names: [Text]) -> List<Text> {
   running.records.map(record => record.name).filter(name => names.has(name))
@@ -21,13 +31,17 @@ pub fn possible_roots(running: Program, names: [Text]) -> List<Text> {
 pub fn judge(expected: Program, running: Program, path: [Move], renames: [Rename]) -> Verdict {
   wanted = kind(type_at(expected, path))
   all = spellings(expected, path, 0, renames)
-  spots = all.flat_map(spelling => walk(running, spelling))
-  matches = without_repeats(spots.filter(spot => kind(spot.type) == wanted))
-  match matches {
+  match without_repeats(matches(expected, running, path, renames)) {
     [] => if has_changed_kind(running, all, wanted) { :wrong_kind } else { :missing }
     [only] => :found(only)
     else => :ambiguous
   }
+}
+
+// Everywhere that a path could lead, with the kind that it has in the expected types.
+pub fn matches(expected: Program, running: Program, path: [Move], renames: [Rename]) -> List<Spot> {
+  spots = spellings(expected, path, 0, renames).flat_map(spelling => walk(running, spelling))
+  spots.filter(spot => kind(spot.type) == kind(type_at(expected, path)))
 }
 
 // What a pointer points to makes no difference to its value.
@@ -80,7 +94,8 @@ fn kind(type: Type) -> Str {
     :signed(_) | :unsigned(_) => "integer"
     :float32 | :float64 => "float"
     :pointer(_) | :opaque_pointer => "pointer"
-    :array(_, _) | :record(_) => "neither"
+    :array(_, _) => "array"
+    :record(_) => "record"
   }
 }
 

@@ -43,7 +43,7 @@ pub fn read(
   convert(number, location.scalar, expected)
 }
 
-fn number_at(memory: Memory, first_bit: i128, width: Int) -> i128? {
+pub fn number_at(memory: Memory, first_bit: i128, width: Int) -> i128? {
   var number = i128(0)
   for bit in reverse 0..width {
     at = (first_bit + bit) / 8 - memory.base
