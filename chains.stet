@@ -1,6 +1,10 @@
 // Follows a linked list through memory, once the places of its links are known.
 
+part proofs/chains
+
 import ./layouts { PointerWidth }
+import ./listings { Listing, damage }
+import ./meanings { Root }
 import ./memories { Memory }
 import ./search { Site }
 
@@ -32,14 +36,28 @@ internal fn BoundWalk.new(take links: Links?) -> BoundWalk { BoundWalk { links }
 
 // Finds up to `limit` items, in the list of the owner record at an address.
 pub fn BoundWalk.walk(self, memory: Memory, owner: u64, limit: Size) -> Walked {
+  claim if @links is some(links) {
+    Listing { links, memory, owner }.walks_as(limit, result.addresses, result.ending)
+  } else {
+    result.addresses.is_empty() and result.ending is :absent
+  }
+
+  claim never panics
+  claim terminates
+
   links = @links else return Walked { addresses: [], ending: :absent }
   var addresses = List<u64>()
-  ending = links.gather(memory, owner, limit, edit addresses) catch damage { damage }
+  ending = links.gather(memory, owner, limit, edit addresses) catch reason { reason }
   Walked { addresses, ending }
 }
 
 fn Links.gather(self, memory: Memory, owner: u64, limit: Size, edit addresses: List<u64>) -> Ending
     fails Ending {
+  spec listing = Listing { links: self, memory, owner }
+  proved require addresses.is_empty()
+  claim if succeeds { listing.walks_as(limit, addresses, result) }
+  claim if fails ending { listing.walks_as(limit, addresses, ending) }
+
   var pointer = @pointer_at(memory, owner, @first)
 
   // An address never wraps around, so no pointer reaches a head that's past the last one.
@@ -54,6 +72,18 @@ fn Links.gather(self, memory: Memory, owner: u64, limit: Size, edit addresses: L
   // seen.
   var next_look = 1
   loop {
+    invariant listing.starts_with(addresses) and addresses.size <= min(next_look, limit)
+    invariant 1 <= next_look <= 2 * addresses.size + 1
+    invariant :pointer(pointer)
+      == if addresses.last() is some(last) {
+        listing.stored(last, @next)
+      } else {
+        listing.stored(owner, @first)
+      }
+
+    decreases limit - addresses.size
+
+    proof new_item_means_no_repeat(listing, addresses)
     if pointer == 0 {
       return if head is none { :complete } else { :null }
     }
@@ -62,10 +92,11 @@ fn Links.gather(self, memory: Memory, owner: u64, limit: Size, edit addresses: L
     if pointer < u64(@link_offset) { return :unreadable }
     item = pointer - u64(@link_offset)
     pointer = @pointer_at(memory, item, @next)
+    prove listing.after(addresses.last()) == :item(item)
 
     if addresses.size == min(next_look, limit) {
       if addresses.find(item) is some(at) {
-        addresses.truncate(count_before_repeats(addresses, at))
+        addresses.truncate(count_before_repeats(addresses, at, proof_only(listing)))
         return :looped
       }
 
@@ -79,17 +110,35 @@ fn Links.gather(self, memory: Memory, owner: u64, limit: Size, edit addresses: L
 
 // The item that follows these addresses is also the one at `at`, so they may have gone around a
 // loop more than once.
-fn count_before_repeats(addresses: [u64], at: Size) -> Size {
+fn count_before_repeats(addresses: [u64], at: Size, listing: ProofOnly<Listing>) -> Size {
   require at < addresses.size
+  proved require listing.starts_with(addresses)
+    and listing.after(addresses.last()) == :item(addresses[at])
+  proved require every before in 0..at { addresses[before] != addresses[at] }
+  claim 0 < result <= addresses.size and addresses[..result].all_distinct(item => item)
+  claim listing.after(addresses[result - 1]) is :item(item) and addresses[..result].has(item)
 
   period = 1 + (addresses[at + 1..].find(addresses[at]) else addresses.size - at - 1)
   var count = at + period
-  while count > period and addresses[count - 1] == addresses[count - 1 - period] { count -= 1 }
+  proof repeats_have_one_period(listing, addresses[..count], at)
+  while count > period and addresses[count - 1] == addresses[count - 1 - period] {
+    invariant period <= count <= at + period
+    invariant listing.after(addresses[count - 1]) == :item(addresses[count - period])
+
+    count -= 1
+  }
+
+  proof last_is_new_means_no_repeat(listing, addresses[..count], period)
   count
 }
 
 // Returns the number that's stored there, even if it's 0.
 fn Links.pointer_at(self, memory: Memory, root: u64, site: Site) -> u64 fails Ending {
+  spec stored = Listing { links: self, memory, owner: root }.stored(root, site)
+  claim if succeeds { stored == :pointer(result) }
+  claim if fails ending { stored is not :pointer(_) and ending == damage(stored) }
+  claim never allocates
+
   record = @record_with(memory, root, site)
   memory.bits_at(record, site.bit_offset / 8, site.bit_offset % 8, @pointer_width)
     else fail :unreadable
@@ -97,8 +146,21 @@ fn Links.pointer_at(self, memory: Memory, root: u64, site: Site) -> u64 fails En
 
 // Follows the pointers on the way to a site.
 fn Links.record_with(self, memory: Memory, root: u64, site: Site) -> u64 fails Ending {
+  spec start = Root { memory, pointer_width: @pointer_width, address: root }
+  spec way = start.record_behind(site.pointers)
+  claim if succeeds { way == :pointer(result) }
+  claim if fails ending { way is not :pointer(_) and ending == damage(way) }
+
   var record = root
-  for offset in site.pointers {
+  for at, offset in site.pointers {
+    invariant start.record_behind(site.pointers[..at]) == :pointer(record)
+
+    proof {
+      if start.record_behind(site.pointers[..at + 1]) is not :pointer(_) {
+        damage_stays(start, site.pointers, at + 1)
+      }
+    }
+
     record = memory.bits_at(record, offset, 0, @pointer_width) else fail :unreadable
     if record == 0 { fail :null }
   }

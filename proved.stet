@@ -1,7 +1,8 @@
 // Laws about the whole package, and code that a caller might write, with the claims it can prove.
 
+import ./listings { Listing }
 import ./meanings { Root }
-import ./probes { Alias, Binding, Layout, Memory, Probe, Reading, Request }
+import ./probes { Alias, Binding, BoundWalk, Layout, Memory, Probe, Reading, Request }
 import ./traces { loaded }
 
 // Following a group's pointers, and then making one of its loads, gives what read does.
@@ -117,4 +118,23 @@ pub fn count_each(binding: Binding, memory: Memory, addresses: [u64]) -> Int {
   })
 
   count
+}
+
+// However far the links are followed, they lead to nothing that a complete walk left out.
+pub proof fn complete_is_the_whole_list(
+  walk: BoundWalk,
+  memory: Memory,
+  owner: u64,
+  limit: Size,
+  linked: [u64],
+) {
+  spec walked = walk.walk(memory, owner, limit)
+
+  require walk.links is some(links) and Listing { links, memory, owner }.starts_with(linked)
+
+  claim if walked.ending is :complete { linked.is_prefix_of(walked.addresses) }
+
+  prove every at in 0..min(linked.size, walked.addresses.size) {
+    linked[at] == walked.addresses[at]
+  }
 }
