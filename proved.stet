@@ -2,7 +2,10 @@
 
 import ./listings { Listing }
 import ./meanings { Root }
-import ./probes { Alias, Binding, BoundWalk, Layout, Memory, Probe, Reading, Request }
+import ./probes {
+  Alias, Binding, BoundWalk, Layout, Memory, Probe, Reading, Request, Walk, WalkAlias, WalkRequest,
+  Walked,
+}
 import ./traces { loaded }
 
 // Following a group's pointers, and then making one of its loads, gives what read does.
@@ -137,4 +140,19 @@ pub proof fn complete_is_the_whole_list(
   prove every at in 0..min(linked.size, walked.addresses.size) {
     linked[at] == walked.addresses[at]
   }
+}
+
+// From start to finish, a required walk is never absent.
+pub fn list_items(
+  expected: Layout,
+  request: WalkRequest,
+  aliases: [WalkAlias],
+  running: Layout,
+  memory: Memory,
+  owner: u64,
+  limit: Size,
+) -> Walked {
+  claim if succeeds and not request.is_optional { result.ending is not :absent }
+
+  Walk(expected, request, aliases).bind(running).walk(memory, owner, limit)
 }

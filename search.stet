@@ -5,7 +5,7 @@ part proofs/search
 import ./layouts { BitOffset, Layout, Type }
 import ./paths { Step }
 import ./scalars { Kind, Scalar, scalar_of }
-import ./spots { Spot, Spots, arrival, leads_to, next_spots, parts, root_spot, suits }
+import ./spots { Spot, Spots, arrival, leads_to, names, next_spots, parts, root_spot, suits }
 
 // To reach a field, start at the root record and follow the pointer at each of these byte offsets
 // in turn. The field's own offset counts from where the last of them points.
@@ -227,13 +227,39 @@ pub type Goal = pointer | record
 // can have several, and an opaque pointer has none.
 pub type WalkOutcome = found(Site, List<Text>) | ambiguous(Site, Site) | wrong_kind | missing
 
+pub spec fn WalkOutcome.is_right_for(self, goal: Goal, spots: Spots) -> Bool {
+  match self {
+    :found(site, records) => spots.are_only_on(goal, site)
+      and every record: Text { records.has(record) == spots.name(goal, record) }
+    :ambiguous(one, other) => one != other and spots.reach(goal, one) and spots.reach(goal, other)
+    :wrong_kind => not spots.all.is_empty() and spots.never_meet(goal)
+    :missing => spots.all.is_empty()
+  }
+}
+
 // Like outcome, for one of a walk's paths.
 pub fn Candidates.walk_outcome(self, goal: Goal) -> WalkOutcome {
+  claim every spots: Spots {
+    if @stands_for(spots) { result.is_right_for(goal, spots) }
+  }
+
   places = @all_places()
   matches = places.filter(place => match goal {
     :pointer => place.type is (:pointer(_) | :opaque_pointer)
     :record => place.type is :record(_)
   })
+
+  prove every place in matches { @has(place.spot()) and place.spot().meets(goal) }
+  prove @has(none) == @saw_wrong_kind and if places.size > 0 { @has(places[0].spot()) }
+
+  // If a match was dropped, two others were kept, and they differ.
+  prove every spot: Spot {
+    if @covers(spot) and spot.meets(goal) {
+      (any place in matches { place.spot() == spot }) or any one in matches {
+        any other in matches { one.site() != other.site() }
+      }
+    }
+  }
 
   first = matches.first() else {
     return if @saw_wrong_kind or not places.is_empty() { :wrong_kind } else { :missing }
@@ -248,6 +274,10 @@ pub fn Candidates.walk_outcome(self, goal: Goal) -> WalkOutcome {
     :pointer(record) | :record(record) => some(Text(record))
     else => none
   })
+
+  prove every record: Text {
+    records.has(record) == any place in matches { names(place.type, goal, record) }
+  }
 
   :found(site, records)
 }

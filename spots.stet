@@ -4,7 +4,7 @@
 import ./layouts { Layout, Type }
 import ./paths { Step }
 import ./scalars { Kind, scalar_of }
-import ./search { Location }
+import ./search { Goal, Location, Site }
 
 // Where some steps lead. A `Spot?` is none if one of them met a field of the wrong kind.
 pub spec data Spot { pointers: List<Int>, bit_offset: Int, type: Type }
@@ -71,4 +71,41 @@ pub spec fn Spot.is_at(self, layout: Layout, location: Location) -> Bool {
   @pointers == location.pointers
     and @bit_offset == location.bit_offset
     and scalar_of(@type, layout.pointer_width) == location.scalar
+}
+
+pub spec fn Spot.meets(self, goal: Goal) -> Bool {
+  (goal, @type) is ((:pointer, :pointer(_) | :opaque_pointer) | (:record, :record(_)))
+}
+
+pub spec fn Spot.is_on(self, site: Site) -> Bool {
+  @pointers == site.pointers and @bit_offset == site.bit_offset
+}
+
+// Some spot meets the goal, and all that do are at the site.
+pub spec fn Spots.are_only_on(self, goal: Goal, site: Site) -> Bool {
+  @reach(goal, site) and every each in @all {
+    if each is some(spot) and spot.meets(goal) { spot.is_on(site) }
+  }
+}
+
+pub spec fn Spots.reach(self, goal: Goal, site: Site) -> Bool {
+  any each in @all { each is some(spot) and spot.meets(goal) and spot.is_on(site) }
+}
+
+pub spec fn Spots.never_meet(self, goal: Goal) -> Bool {
+  every each in @all {
+    if each is some(spot) { not spot.meets(goal) }
+  }
+}
+
+// Whether some spot is a record of this name, or a pointer to one if that's the goal.
+pub spec fn Spots.name(self, goal: Goal, record: Text) -> Bool {
+  any each in @all { each is some(spot) and names(spot.type, goal, record) }
+}
+
+pub spec fn names(type: Type, goal: Goal, record: Text) -> Bool {
+  match (goal, type) {
+    (:pointer, :pointer(name)) | (:record, :record(name)) => name == record
+    else => false
+  }
 }

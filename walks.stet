@@ -1,10 +1,13 @@
 // Checks a walk against the types that it was written for, and binds it to another version's.
 
+part proofs/walks
+
 import ./chains { BoundWalk, Links }
 import ./layouts { Layout }
 import ./probes { BadProbe, Refusal }
 import ./routes { Rewrite, RootNames, Route, only_type, parse }
 import ./search { Candidates, Goal, Site }
+import ./spots { Spots }
 
 pub data WalkRequest {
   owner: Text,
@@ -73,8 +76,19 @@ pub type Walk {
 data Landing { path: Text, site: Site, records: List<Text> }
 data Landings { first: Landing, next: Landing, link: Landing, head: Landing? }
 
+spec fn Walk.is_for(self, request: WalkRequest) -> Bool {
+  @is_optional == request.is_optional
+    and @first.path == request.first
+    and @next.path == request.next
+    and @link.path == (request.link else "")
+    and @head?.path == request.head
+}
+
 pub fn Walk.new(expected: Layout, request: WalkRequest, aliases: [WalkAlias] = []) -> Walk
     fails BadWalk {
+  claim terminates
+  claim if succeeds { result.is_for(request) }
+
   (walk, landings) = find_expected(expected, request, aliases) catch BadProbe(mistake) {
     fail BadWalk.bad_path(mistake)
   }
@@ -127,6 +141,22 @@ fn expected_route(
 
 // Finds the walk's paths in the running version, and checks that their types agree.
 pub fn Walk.bind(self, running: Layout) -> BoundWalk fails WalkRefusal {
+  claim terminates
+  claim if succeeds {
+    @owner.name_in(running) returns owner
+      and @item.name_in(running) returns item
+      and match result.links {
+        some(links) => @has_links(Version { running, owner, item }, links)
+        none => @may_be_absent(Version { running, owner, item })
+      }
+  }
+
+  // It only refuses if it has to.
+  claim if fails and @owner.name_in(running) returns owner and @item.name_in(running) returns item {
+    not @may_be_absent(Version { running, owner, item })
+      and every links: Links { not @has_links(Version { running, owner, item }, links) }
+  }
+
   (owner, item) = (@owner.name_in(running), @item.name_in(running)) catch roots {
     fail :ambiguous_root(roots.one, roots.other)
   }
@@ -143,6 +173,7 @@ pub fn Walk.bind(self, running: Layout) -> BoundWalk fails WalkRefusal {
 
   (some(first_at), some(next_at), some(link_at)) = (first, next, link) else return BoundWalk(none)
   landings = Landings { first: first_at, next: next_at, link: link_at, head }
+  proof misfit_is_disagreement(self, Version { running, owner, item }, landings)
   if landings.first_misfit() is some((_, path)) { fail :wrong_kind(path) }
   BoundWalk(Links {
     pointer_width: running.pointer_width,
@@ -153,9 +184,91 @@ pub fn Walk.bind(self, running: Layout) -> BoundWalk fails WalkRefusal {
   })
 }
 
+// The running types, and their names for the owner and the item.
+data Version { running: Layout, owner: Text, item: Text }
+
+// Each path leads to just one place, which the links have, and the paths' types agree.
+spec fn Walk.has_links(self, version: Version, links: Links) -> Bool {
+  Version { running, owner, item } = version
+  links.pointer_width == running.pointer_width
+    and @first.ends(running, owner).are_only_on(:pointer, links.first)
+    and @next.ends(running, item).are_only_on(:pointer, links.next)
+    and (any site: Site {
+      @link.ends(running, item).are_only_on(:record, site)
+        and site.pointers.is_empty()
+        and site.bit_offset / 8 == links.link_offset
+    })
+    and (match (@head, links.head) {
+      (some(route), some(site)) => route.ends(running, owner).are_only_on(:record, site)
+      (route, site) => route is none and site is none
+    })
+    and @types_agree(version)
+}
+
+// First and next point to the link's record, and head is that record.
+spec fn Walk.types_agree(self, version: Version) -> Bool {
+  opaque
+
+  Version { running, owner, item } = version
+  any record: Text {
+    @link.ends(running, item).name(:record, record)
+      and point_only_to(@first.ends(running, owner), record)
+      and point_only_to(@next.ends(running, item), record)
+      and if @head is some(head) { head.ends(running, owner).name(:record, record) }
+  }
+}
+
+spec fn point_only_to(spots: Spots, record: Text) -> Bool {
+  spots.name(:pointer, record) and every other: Text {
+    if spots.name(:pointer, other) { other == record }
+  }
+}
+
+// It's optional, one of its paths is missing, and each of the others is missing or is found.
+spec fn Walk.may_be_absent(self, version: Version) -> Bool {
+  Version { running, owner, item } = version
+  @is_optional
+    and (is_missing(@first, :pointer, running, owner)
+      or is_missing(@next, :pointer, running, item)
+      or is_missing(@link, :record, running, item)
+      or (@head is some(head) and is_missing(head, :record, running, owner)))
+    and not is_refused(@first, :pointer, running, owner)
+    and not is_refused(@next, :pointer, running, item)
+    and not is_refused(@link, :record, running, item)
+    and not (@head is some(head) and is_refused(head, :record, running, owner))
+}
+
+spec fn is_missing(route: Route, goal: Goal, running: Layout, root: Text) -> Bool {
+  route.ends(running, root).never_meet(goal) and route.keeps_its_kinds(running, root)
+}
+
+spec fn is_refused(route: Route, goal: Goal, running: Layout, root: Text) -> Bool {
+  not is_missing(route, goal, running, root)
+    and every site: Site { not route.ends(running, root).are_only_on(goal, site) }
+}
+
+spec fn Landing.is_for(self, goal: Goal, spots: Spots) -> Bool {
+  spots.are_only_on(goal, @site)
+    and (every other: Site {
+      if spots.are_only_on(goal, other) { other == @site }
+    })
+    and every record: Text { @records.has(record) == spots.name(goal, record) }
+}
+
 // Returns none if the path is missing, and the walk is optional.
 fn Walk.locate(self, route: Route, goal: Goal, running: Layout, root: Str) -> Landing?
     fails WalkRefusal {
+  spec spots = route.ends(running, root)
+  claim fails
+    == (is_refused(route, goal, running, root)
+      or (is_missing(route, goal, running, root) and not @is_optional))
+  claim if succeeds { (result is none) == is_missing(route, goal, running, root) }
+  claim if succeeds and result is some(landing) {
+    landing.is_for(goal, spots)
+  } else {
+    every site: Site { not spots.are_only_on(goal, site) }
+  }
+
   match route.search(running, root).walk_outcome(goal) {
     :found(site, records) => Landing { path: route.path, site, records }
     :ambiguous(one, other) => fail :ambiguous(route.path, one, other)
