@@ -143,12 +143,7 @@ fn count_before_repeats(addresses: [u64], at: Size, listing: ProofOnly<Listing>)
   period = 1 + (addresses[at + 1..].find(addresses[at]) else addresses.size - at - 1)
   var count = at + period
   proof repeats_have_one_period(listing, addresses[..count], at)
-  while count > period and addresses[count - 1] == addresses[count - 1 - period] {
-    invariant period <= count <= at + period
-    invariant listing.after(addresses[count - 1]) == :item(addresses[count - period])
-
-    count -= 1
-  }
+  while count > period and addresses[count - 1] == addresses[count - 1 - period] { count -= 1 }
 
   proof last_is_new_means_no_repeat(listing, addresses[..count], period)
   count

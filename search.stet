@@ -133,8 +133,6 @@ pub fn types_after(layout: Layout, type: Type, step: Step) -> List<Type>? {
   var next = Candidates {}
   next.add_step(layout, Place { pointers: [], bit_offset: 0, type }, step)
   prove next.saw_wrong_kind == next.has(none)
-  prove next_spots(layout, Spot { pointers: [], bit_offset: 0, type }, step).has(none)
-    == not suits(step, type)
   prove every to, places in next.places { leads_to(layout, type, step, to) } by {
     prove next.has(places[0].spot())
   }

@@ -111,6 +111,8 @@ fn Front.onward(
     prove has_step(legs, @ways, step) and are_after(legs, @ways, step, ways)
     arrivals = types.map(type => Front { ways, type })
     prove covers_step(legs, layout, self, step, arrivals)
+
+    // This and its invariant save a long search, which an importer would have to make again.
     prove every to in arrivals { is_onward(legs, layout, self, to) }
     fronts.extend(arrivals)
   }

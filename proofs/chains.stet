@@ -19,6 +19,7 @@ proof fn repeat_reaches_end(listing: Listing, items: [u64], at: Int, later: Int)
   }
 }
 
+// So if the list ends here, or goes on to a new item, nothing has been repeated.
 proof fn new_item_means_no_repeat(listing: Listing, items: [u64]) {
   require listing.starts_with(items)
   claim items.all_distinct(item => item)
@@ -52,6 +53,7 @@ proof fn repeats_have_one_period(listing: Listing, items: [u64], first: Int) {
   }
 }
 
+// And then there are none once the last item isn't a repeat.
 proof fn last_is_new_means_no_repeat(listing: Listing, items: [u64], period: Int) {
   require listing.starts_with(items), 0 < period <= items.size
   require items.size == period or items[items.size - 1] != items[items.size - 1 - period]

@@ -192,20 +192,6 @@ proof fn ways_after_step(search: Search, before: [Way], start: [Step], step: Ste
 proof fn start_is_a_start(search: Search, start: [Step], last: Step, step: Step) {
   require search.can_follow(start + [last], step)
   claim search.can_follow(start, last)
-
-  prove every leg in search.legs {
-    every done in 0..leg.steps.size {
-      if search.stops_in(start + [last], leg, done + 1) { search.can_follow(start, last) }
-    }
-  } by {
-    one_more_in_leg(search, start, last, leg, done)
-  }
-
-  prove every leg in search.legs {
-    if search.stops_in(start + [last], leg, 0) { search.can_follow(start, last) }
-  } by {
-    spells_by_last_leg(search, start + [last], leg.from)
-  }
 }
 
 spec fn has_type(spots: [Spot?], type: Type) -> Bool {
@@ -216,11 +202,6 @@ proof fn types_after_step(layout: Layout, spots: [Spot?], step: Step, type: Type
   spec after = spots.flat_map(spot => next_spots(layout, spot, step))
   claim has_type(after, type) == any from in spots {
     from is some(spot) and leads_to(layout, spot.type, step, type)
-  }
-
-  prove every from in spots {
-    has_type(next_spots(layout, from, step), type)
-      == (from is some(spot) and leads_to(layout, spot.type, step, type))
   }
 }
 
@@ -233,9 +214,6 @@ proof fn meets_after_step(search: Search, start: [Step], step: Step, type: Type)
   spec root = Spots { all: [root_spot(search.root)] }
   spec before = root.after(search.layout, start).all
   spec after = root.after(search.layout, start + [step]).all
-  prove (start + [step])[..start.size] == start
-  prove search.meets(start + [step], type)
-    == (search.can_follow(start, step) and has_type(after, type))
   prove has_type(after, type) == any from in before {
     from is some(spot) and leads_to(search.layout, spot.type, step, type)
   } by {
@@ -244,13 +222,7 @@ proof fn meets_after_step(search: Search, start: [Step], step: Step, type: Type)
 
   if search.can_follow(start, step) {
     if start.last() is some(last) {
-      prove start[..start.size - 1] + [last] == start
       start_is_a_start(search, start[..start.size - 1], last, step)
-    }
-
-    prove every from: Type { search.meets(start, from) == has_type(before, from) }
-    prove every from in before {
-      if from is some(spot) { search.meets(start, spot.type) }
     }
   }
 }
@@ -292,7 +264,6 @@ proof fn front_after_step(search: Search, from: Front, start: [Step], step: Step
   require are_after(search.legs, from.ways, step, to.ways)
   claim is_front_of(search, to, start + [step])
 
-  ways_have_the_steps(search, from.ways, start, step)
   ways_after_step(search, from.ways, start, step, to.ways)
   meets_after_step(search, start, step, to.type)
 }
@@ -362,14 +333,6 @@ proof fn next_level(search: Search, fronts: [Front], next: [Front], depth: Int) 
   claim is_level(search, next, depth + 1)
   claim is_allowed_above(search, depth + 1)
 
-  prove every from: Front, start: Start {
-    if fronts.has(from) and is_front_of(search, from, start.steps) {
-      search.goes_through(start.steps, from.type)
-    }
-  } by {
-    usable_goes_through(search, from, start.steps)
-  }
-
   prove every from: Front, start: Start, to: Front {
     if is_front_of(search, from, start.steps) and is_onward(search.legs, search.layout, from, to) {
       any longer: Start {
@@ -385,7 +348,6 @@ proof fn next_level(search: Search, fronts: [Front], next: [Front], depth: Int) 
       any to in next { to.type == type and is_front_of(search, to, start.steps) }
     }
   } by {
-    prove start.steps[..depth] + [start.steps[depth]] == start.steps
     met_is_onward(
       search,
       fronts,
@@ -405,7 +367,6 @@ proof fn nothing_is_met(search: Search, depth: Int, start: Start, type: Type) {
   if start.steps.size > depth {
     spec shorter = Start { steps: start.steps[..start.steps.size - 1] }
     spec last = start.steps[start.steps.size - 1]
-    prove shorter.steps + [last] == start.steps
     meets_after_step(search, shorter.steps, last, type)
     prove every from: Type { not search.meets(shorter.steps, from) } by {
       nothing_is_met(search, depth, shorter, from)
@@ -432,16 +393,6 @@ spec fn room(legs: [Leg], to: Int) -> Int {
   room(legs[..legs.size - 1], to) + if last.to <= to { last.steps.size } else { 0 }
 }
 
-proof fn room_grows(legs: [Leg], from: Int, to: Int) {
-  require from <= to
-  claim room(legs, from) <= room(legs, to)
-  claim every leg in legs {
-    if from < leg.to <= to { room(legs, from) + leg.steps.size <= room(legs, to) }
-  }
-
-  if not legs.is_empty() { room_grows(legs[..legs.size - 1], from, to) }
-}
-
 proof fn spelling_has_room(search: Search, steps: [Step], to: Int) {
   require search.spells(steps, to)
   decreases steps.size
@@ -453,10 +404,7 @@ proof fn spelling_has_room(search: Search, steps: [Step], to: Int) {
     }
   } by {
     spelling_has_room(search, steps[..steps.size - leg.steps.size], leg.from)
-    room_grows(search.legs, leg.from, to)
   }
-
-  spells_by_last_leg(search, steps, to)
 }
 
 proof fn level_has_room(search: Search, fronts: [Front], depth: Int) {
@@ -469,15 +417,5 @@ proof fn level_has_room(search: Search, fronts: [Front], depth: Int) {
     }
   } by {
     spelling_has_room(search, start.steps[..start.steps.size - done], leg.from)
-    room_grows(search.legs, leg.from, 1 << 56)
-  }
-
-  prove every start: Start {
-    if search.meets(start.steps, fronts[0].type) and start.steps.size > 0 {
-      start.steps.size <= room(search.legs, 1 << 56)
-    }
-  } by {
-    spec shorter = Start { steps: start.steps[..start.steps.size - 1] }
-    prove search.can_follow(shorter.steps, start.steps[start.steps.size - 1])
   }
 }
