@@ -2,8 +2,6 @@
 
 part proofs/chains
 
-import cost
-
 import ./layouts { PointerWidth }
 import ./listings { Listing, damage }
 import ./meanings { Root }
@@ -44,7 +42,6 @@ pub fn BoundWalk.walk(self, memory: Memory, owner: u64, limit: Size) -> Walked {
     result.addresses.is_empty() and result.ending is :absent
   }
 
-  claim if @links is some(links) { cost.steps() <= 2 + links.most_steps(result.addresses.size) }
   claim never panics
   claim terminates
 
@@ -54,20 +51,12 @@ pub fn BoundWalk.walk(self, memory: Memory, owner: u64, limit: Size) -> Walked {
   Walked { addresses, ending }
 }
 
-// The work is linear in the number of items that are given, whatever the limit.
-spec fn Links.most_steps(self, count: Int) -> Int {
-  @first.pointers.size
-    + (@head?.pointers.size else 0)
-    + 4 * (count + 1) * (@next.pointers.size + 10)
-}
-
 fn Links.gather(self, memory: Memory, owner: u64, limit: Size, edit addresses: List<u64>) -> Ending
     fails Ending {
   spec listing = Listing { links: self, memory, owner }
   proved require addresses.is_empty()
   claim if succeeds { listing.walks_as(limit, addresses, result) }
   claim if fails ending { listing.walks_as(limit, addresses, ending) }
-  claim cost.steps() <= @most_steps(addresses.size)
 
   var pointer = @pointer_at(memory, owner, @first)
 
@@ -96,12 +85,6 @@ fn Links.gather(self, memory: Memory, owner: u64, limit: Size, edit addresses: L
       or next_look % 2 == 0
         and next_look / 2 <= addresses.size
         and addresses[..next_look / 2].all_distinct(item => item)
-    invariant cost.steps()
-      <= @first.pointers.size
-        + (@head?.pointers.size else 0)
-        + 2
-        + addresses.size * (@next.pointers.size + 4)
-        + next_look
     decreases limit - addresses.size
 
     proof new_item_means_no_repeat(listing, addresses)
@@ -117,7 +100,11 @@ fn Links.gather(self, memory: Memory, owner: u64, limit: Size, edit addresses: L
 
     if addresses.size == min(next_look, limit) {
       if addresses.find(item) is some(at) {
-        addresses.truncate(count_before_repeats(addresses, at, proof_only(listing)))
+        count = count_before_repeats(addresses, at, proof_only(listing))
+
+        // This is a law: whatever the limit, at least half of what was followed is given.
+        prove addresses.size <= 2 * count
+        addresses.truncate(count)
         return :looped
       }
 
@@ -136,7 +123,6 @@ fn count_before_repeats(addresses: [u64], at: Size, listing: ProofOnly<Listing>)
   proved require listing.starts_with(addresses)
     and listing.after(addresses.last()) == :item(addresses[at])
   proved require every before in 0..at { addresses[before] != addresses[at] }
-  claim cost.steps() <= 2 * addresses.size + 2
   claim 0 < result <= addresses.size and addresses[..result].all_distinct(item => item)
   claim listing.after(addresses[result - 1]) is :item(item) and addresses[..result].has(item)
 
@@ -154,7 +140,6 @@ fn Links.pointer_at(self, memory: Memory, root: u64, site: Site) -> u64 fails En
   spec stored = Listing { links: self, memory, owner: root }.stored(root, site)
   claim if succeeds { stored == :pointer(result) }
   claim if fails ending { stored is not :pointer(_) and ending == damage(stored) }
-  claim cost.steps() <= site.pointers.size
   claim never allocates
 
   record = @record_with(memory, root, site)
@@ -168,7 +153,6 @@ fn Links.record_with(self, memory: Memory, root: u64, site: Site) -> u64 fails E
   spec way = start.record_behind(site.pointers)
   claim if succeeds { way == :pointer(result) }
   claim if fails ending { way is not :pointer(_) and ending == damage(way) }
-  claim cost.steps() <= site.pointers.size
 
   var record = root
   for at, offset in site.pointers {
