@@ -71,7 +71,8 @@ fn Links.gather(self, memory: Memory, owner: u64, limit: Size, edit addresses: L
   // addresses have doubled, which takes linear time in all, and needs no set of those that were
   // seen.
   var next_look = 1
-  loop {
+  while addresses.size <= limit {
+    decreases limit - addresses.size
     invariant listing.starts_with(addresses) and addresses.size <= min(next_look, limit)
     invariant 1 <= next_look <= 2 * addresses.size + 1
     invariant :pointer(pointer)
@@ -85,7 +86,6 @@ fn Links.gather(self, memory: Memory, owner: u64, limit: Size, edit addresses: L
       or next_look % 2 == 0
         and next_look / 2 <= addresses.size
         and addresses[..next_look / 2].all_distinct(item => item)
-    decreases limit - addresses.size
 
     proof new_item_means_no_repeat(listing, addresses)
     if pointer == 0 {
@@ -108,12 +108,14 @@ fn Links.gather(self, memory: Memory, owner: u64, limit: Size, edit addresses: L
         return :looped
       }
 
-      if addresses.size == limit { return :limited }
+      if addresses.size == limit { break }
       next_look *= 2
     }
 
     addresses.push(item)
   }
+
+  :limited
 }
 
 // The item that follows these addresses is also the one at `at`, so they may have gone around a
