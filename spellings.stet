@@ -112,7 +112,7 @@ fn Front.onward(
     arrivals = types.map(type => Front { ways, type })
     prove covers_step(legs, layout, self, step, arrivals)
 
-    // This and its invariant save a long search, which an importer would have to make again.
+    // Each arrival comes from this front, by this step.
     prove every to in arrivals { is_onward(legs, layout, self, to) }
     fronts.extend(arrivals)
   }

@@ -15,7 +15,7 @@ grep -q 'has 7 calls of `panic` and 1 loop ' added ||
   { cat added; exit 1; }
 
 cat > src/main.stet <<'END'
-import local/probes { Binding, Layout, Memory, Probe, Record }
+import local/probes { Binding, BoundWalk, Layout, Memory, Probe, Record }
 
 fn mark_present(binding: Binding, edit is_present: [Bool]) {
   require is_present.size == binding.size
@@ -37,6 +37,14 @@ fn any_unreadable(binding: Binding, memory: Memory, addresses: [u64]) -> Bool {
     (edit found, _, readings) => if readings.any(each => each is :unreadable) { found = true },
     (edit found, take later) => { found = found or later },
   )
+}
+
+pub fn count_items(walk: BoundWalk, memory: Memory, owner: u64, limit: Size) -> Int {
+  claim result <= limit
+  claim never panics
+  claim terminates
+
+  walk.walk(memory, owner, limit).addresses.size
 }
 
 fn main() {
