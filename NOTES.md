@@ -1,7 +1,7 @@
 # Notes
 
 ## Open questions
-- **A walk's path that has several types in one place,** as in a union. The candidates count as one, as they do for a probe. It's enough that one of a link's or a head's is the record that the pointers point to. But if first or next could point to two different records, there's no telling which was stored, so it's refused as of another kind. An opaque pointer beside a typed one is ignored.
+- **A walk's path that has several types in one place,** as in a union. The candidates count as one, as they do for a probe. It's enough that one of a link's or a head's is the record that the pointers point to. But if first or next could point to two different records, there's no telling which was stored, so it's refused as of another kind. An opaque pointer beside a typed one is ignored. In the expected types, a link or a head that's two different records has two meanings, and is a mistake.
 - **A ring whose head is at address 0.** A stored 0 is null, so that walk ends with "null". The alternative is "complete", which a zeroed link would then give too.
 
 ## Rules that must always hold
@@ -38,7 +38,7 @@
 
 ### Walks
 - A walk's paths are found as a probe's are. First and next end at a pointer, and link and head at a record.
-- The owner and the item are each found as a root record is, and don't share their alternative names, even if they're the same record.
+- The owner and the item are each found as a root record is.
 - A refusal is for the first of these that fails: the owner, the item, first, next, link and head. An optional walk with a missing path is absent, unless another path is refused.
 - Once all the paths are found, their types must agree. First and next point to the link's record, or the item's if there's no link. Link isn't behind a pointer, and head is that same record. The first path that breaks this is refused as of another kind or, in the expected types, is a mistake in the walk.
 - An item counts only if its next pointer can be read, so it isn't given if there's a null on the way to that.
