@@ -1,8 +1,7 @@
 # Notes
 
 ## Open questions
-- **A walk's path that has several types in one place,** as in a union. The candidates count as one, as they do for a probe. It's enough that one of a link's or a head's is the record that the pointers point to. But if first or next could point to two different records, there's no telling which was stored, so it's refused as of another kind. An opaque pointer beside a typed one is ignored. In the expected types, a link or a head that's two different records has two meanings, and is a mistake.
-- **A ring whose head is at address 0.** A stored 0 is null, so that walk ends with "null". The alternative is "complete", which a zeroed link would then give too.
+None.
 
 ## Rules that must always hold
 1. A probe reads the field that it asked for, wherever that has moved, and never some other field.
@@ -15,7 +14,9 @@
 8. A walk gives just the records that the list links, in order and each once, wherever the links have moved.
 9. A walk ends, and can't crash, whatever is in the memory.
 10. A walk says "complete" only if it gave the whole list.
-11. Walking takes time in proportion to the items given. It looks up no names, and allocates only the place for the addresses.
+11. Walking takes time in proportion to the items given. It looks up no names, and allocates only the place for the addresses. For a walk in batches, the time spent so far is always in proportion to the items and batches given.
+12. A batch starts just after the last item that I was given, and skips nothing.
+13. Going on with a walk can't crash, even if the memory has changed.
 
 ## Other rules
 - Two candidates at the same offset are ambiguous if their widths or signs differ. Those that would be read in just the same way count as one.
@@ -41,6 +42,9 @@
 - The owner and the item are each found as a root record is.
 - A refusal is for the first of these that fails: the owner, the item, first, next, link and head. An optional walk with a missing path is absent, unless another path is refused.
 - Once all the paths are found, their types must agree. First and next point to the link's record, or the item's if there's no link. Link isn't behind a pointer, and head is that same record. The first path that breaks this is refused as of another kind or, in the expected types, is a mistake in the walk.
+- If a path has several types in one place, as in a union, the candidates count as one, as they do for a probe. It's enough that one of a link's or a head's is the record that the pointers point to. But if first or next could point to two different records, there's no telling which was stored, so it's refused as of another kind. An opaque pointer beside a typed one is ignored. In the expected types, a link or a head that's two different records has two meanings, and is a mistake.
+- A stored 0 is null, so a ring whose head is at address 0 ends with "null".
 - An item counts only if its next pointer can be read, so it isn't given if there's a null on the way to that.
 - If first, or then head, can't be reached, there are no items. A head is only compared with, so its own bytes needn't be in the memory.
 - A walk is only "limited" if the following item counts and is new. Any other ending comes first, even with a limit of 0.
+- A walk in batches is one walk. While the memory is unchanged, its batches together give what one call would, with the sum of their limits. So it's "looped" at an item that any earlier batch gave.
