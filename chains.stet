@@ -59,13 +59,7 @@ fn Links.gather(self, memory: Memory, owner: u64, limit: Size, edit addresses: L
   claim if fails ending { listing.walks_as(limit, addresses, ending) }
 
   var pointer = @pointer_at(memory, owner, @first)
-
-  // An address never wraps around, so no pointer reaches a head that's past the last one.
-  head: i128? = if @head is some(site) {
-    i128(@record_with(memory, owner, site)) + site.bit_offset / 8
-  } else {
-    none
-  }
+  head = @head_address(memory, owner)
 
   // After one repeat, every item is a repeat. So it's enough to look for one each time that the
   // addresses have doubled, which takes linear time in all, and needs no set of those that were
@@ -88,13 +82,7 @@ fn Links.gather(self, memory: Memory, owner: u64, limit: Size, edit addresses: L
         and addresses[..next_look / 2].all_distinct(item => item)
 
     proof new_item_means_no_repeat(listing, addresses)
-    if pointer == 0 {
-      return if head is none { :complete } else { :null }
-    }
-
-    if head == i128(pointer) { return :complete }
-    if pointer < u64(@link_offset) { return :unreadable }
-    item = pointer - u64(@link_offset)
+    item = @item_at(pointer, head)
     pointer = @pointer_at(memory, item, @next)
     prove listing.after(addresses.last()) == :item(item)
 
@@ -135,6 +123,23 @@ fn count_before_repeats(addresses: [u64], at: Size, listing: ProofOnly<Listing>)
 
   proof last_is_new_means_no_repeat(listing, addresses[..count], period)
   count
+}
+
+// An address never wraps around, so no pointer reaches a head that's past the last one.
+inline fn Links.head_address(self, memory: Memory, owner: u64) -> i128? fails Ending {
+  site = try @head
+  i128(@record_with(memory, owner, site)) + site.bit_offset / 8
+}
+
+// The item that one of the list's pointers points into. It fails if the list ends there.
+inline fn Links.item_at(self, pointer: u64, head: i128?) -> u64 fails Ending {
+  if pointer == 0 {
+    fail if head is none { :complete } else { :null }
+  }
+
+  if head == i128(pointer) { fail :complete }
+  if pointer < u64(@link_offset) { fail :unreadable }
+  pointer - u64(@link_offset)
 }
 
 // Returns the number that's stored there, even if it's 0.
