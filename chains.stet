@@ -7,6 +7,7 @@ import ./listings { Listing, damage }
 import ./meanings { Root }
 import ./memories { Memory }
 import ./search { Site }
+import ./walkers { Walker }
 
 // Where a version keeps a list's links. First and head are in the owner, and next is in an item.
 // The pointers point `link_offset` bytes into an item.
@@ -29,10 +30,15 @@ pub type Ending =
 // The addresses of the items that were found, in list order, and why there are no more.
 pub data Walked { addresses: List<u64>, ending: Ending }
 
-// It has no links if it's absent.
-pub type BoundWalk { internal readonly links: Links? }
+// It has no links if it's absent. They're frozen so that each Walker can share them.
+pub type BoundWalk { internal readonly links: Frozen<Links>? }
 
-internal fn BoundWalk.new(take links: Links?) -> BoundWalk { BoundWalk { links } }
+internal fn BoundWalk.new(take links: Links?) -> BoundWalk {
+  BoundWalk { links: links.map(each => Frozen.of(each)) }
+}
+
+// Starts a walk in batches, of the list of the owner record at an address.
+pub fn BoundWalk.start(self, owner: u64) -> Walker { Walker(@links, owner) }
 
 // Finds up to `limit` items, in the list of the owner record at an address.
 pub fn BoundWalk.walk(self, memory: Memory, owner: u64, limit: Size) -> Walked {
@@ -123,6 +129,24 @@ fn count_before_repeats(addresses: [u64], at: Size, listing: ProofOnly<Listing>)
 
   proof last_is_new_means_no_repeat(listing, addresses[..count], period)
   count
+}
+
+// The list of the owner record at an address.
+internal data Chain { links: read Links, memory: Memory, owner: u64 }
+
+// The item that follows one, or else the first. It fails if the list ends there.
+internal fn Chain.after(self, previous: u64?) -> u64 fails Ending {
+  pointer = if previous is some(item) {
+    @links.pointer_at(@memory, item, @links.next)
+  } else {
+    @links.pointer_at(@memory, @owner, @links.first)
+  }
+
+  following = @links.item_at(pointer, @links.head_address(@memory, @owner))
+
+  // An item counts only if its next pointer can be read.
+  _ = @links.pointer_at(@memory, following, @links.next)
+  following
 }
 
 // An address never wraps around, so no pointer reaches a head that's past the last one.

@@ -33,6 +33,25 @@ test "a loop of any size is cut where it first repeats, wherever it starts and w
   }
 }
 
+test "a loop is cut at the same place in batches of any size" {
+  items = in_a_row(each(1..=70))
+  for back in items {
+    bytes = bytes_of(items + [back])
+    for limit in [1, 2, 3, 7, items.size, Size.largest()] {
+      var walker = BoundWalk(plain()).start(0), given = 0
+      for expected in items.chunks(limit) {
+        given += expected.size
+        walked = walker.next_batch(Memory { base: 0, bytes }, limit)
+        expect walked.addresses == expected
+        expect walked.ending == if given < items.size { :limited } else { :looped }
+      }
+
+      walked = walker.next_batch(Memory { base: 0, bytes }, limit)
+      expect walked.addresses.is_empty() and walked.ending is :looped
+    }
+  }
+}
+
 test "a list that ends isn't limited, even at its limit" {
   items = in_a_row(each(0..=9))
   expect walk_words(plain(), 0, items + [0], items.size) == (items, :complete)

@@ -13,6 +13,7 @@ import ./paths
 import ./routes { Rewrite, RootNames, Route, only_type, parse }
 import ./scalars { scalar_of }
 import ./search { Outcome }
+import ./walkers
 import ./walks
 
 pub type BitOffset = layouts.BitOffset
@@ -43,6 +44,7 @@ pub type BadWalk = walks.BadWalk
 pub type WalkRefusal = walks.WalkRefusal
 pub type Site = search.Site
 pub type BoundWalk = chains.BoundWalk
+pub type Walker = walkers.Walker
 pub type Walked = chains.Walked
 pub type Ending = chains.Ending
 

@@ -3,6 +3,7 @@ import ./layouts { Member, Record, Type }
 import ./memories { Memory }
 import ./probes { Probe }
 import ./scalars { Reading }
+import ./walkers { Walker }
 
 const list_head = Type.record("list_head")
 
@@ -95,6 +96,61 @@ test "a damaged ring gives the items before the damage" {
   expect walked(bound, [(0x1058, 0)]) == (all_three[..2], :null)
   expect walked(bound, [(0x10d8, 0x1050)], each(3, 100)) == (all_three, :looped)
   expect walked(bound, owner: 0x2000) == ([], :unreadable)
+}
+
+fn batch(edit walker: Walker, limit: Size, changes: [(Int, u64)] = []) -> (List<u64>, Ending) {
+  bytes = ring_bytes(changes)
+  found = walker.next_batch(Memory { base: 0x1000, bytes }, limit)
+  (found.addresses, found.ending)
+}
+
+test "a walk goes on from its limit, and the ring's owner is still no item" {
+  var walker = bound_ring().start(0x1000)
+  expect batch(edit walker, 2) == ([0x1080, 0x1040], :limited)
+  expect batch(edit walker, 2) == ([0x10c0], :complete)
+  expect batch(edit walker, 2) == ([], :complete)
+}
+
+test "a batch's limit counts only its own items, and may be 0 or the largest" {
+  var walker = bound_ring().start(0x1000)
+  expect batch(edit walker, 1) == ([0x1080], :limited)
+  expect batch(edit walker, 1) == ([0x1040], :limited)
+  expect batch(edit walker, 1) == ([0x10c0], :complete)
+
+  walker = bound_ring().start(0x1000)
+  expect batch(edit walker, 0) == ([], :limited)
+  expect batch(edit walker, 1) == ([0x1080], :limited)
+  expect batch(edit walker, 0) == ([], :limited)
+  expect batch(edit walker, Size.largest()) == ([0x1040, 0x10c0], :complete)
+}
+
+test "damage ends the batch that reaches it, and each one after that" {
+  (pointer, ending) = each((u64(0xdead_0000_0000_0100), Ending.unreadable), (u64(0), Ending.null))
+  var walker = bound_ring().start(0x1000)
+  expect batch(edit walker, 1, [(0x1058, pointer)]) == ([0x1080], :limited)
+  expect batch(edit walker, 5, [(0x1058, pointer)]) == ([0x1040], ending)
+  expect batch(edit walker, 5, [(0x1058, pointer)]) == ([], ending)
+}
+
+test "an empty ring or an absent walk has nothing to go on with" {
+  var walker = bound_ring().start(0x1000)
+  for limit in [0, 5] {
+    expect batch(edit walker, limit, [(0x1028, 0x1020)]) == ([], :complete)
+  }
+
+  renamed = running_with([:anonymous(8, [:field("peers", 8, list_head)]), children])
+  walker = Walk(expected_kernel(), optional_ring).bind(renamed).start(0x1000)
+  for limit in [5, 5] { expect batch(edit walker, limit) == ([], :absent) }
+}
+
+test "two walks from one bound walk don't disturb each other" {
+  bound = bound_ring()
+  var one = bound.start(0x1000), other = bound.start(0x1000)
+  expect batch(edit one, 1) == ([0x1080], :limited)
+  expect batch(edit other, 2) == ([0x1080, 0x1040], :limited)
+  expect batch(edit one, 1) == ([0x1040], :limited)
+  expect batch(edit other, 1) == ([0x10c0], :complete)
+  expect batch(edit one, 1) == ([0x10c0], :complete)
 }
 
 fn refusal(walk: Walk, running: Layout) -> Text {
