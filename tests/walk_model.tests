@@ -85,6 +85,23 @@ pub fn walk(
   if items.size > limit { (items[..limit], :limited) } else { (items, ending) }
 }
 
+// Finds the whole list, and hands it out a batch at a time.
+pub fn batches(
+  offsets: [List<Int>?],
+  width: Int,
+  memory: Memory,
+  owner: u64,
+  limits: [Size],
+) -> List<(List<u64>, Ending)> {
+  var left = List<u64>()
+  ending = find_all(offsets, width, memory, owner, edit left) catch damage { damage }
+  limits.map(limit => {
+    batch = copy left.first_items(limit)
+    left.remove_range(0, batch.size)
+    (batch, if left.is_empty() { ending } else { :limited })
+  })
+}
+
 fn find_all(
   offsets: [List<Int>?],
   width: Int,

@@ -142,6 +142,10 @@ fn any_bytes(edit rng: Rng, base: u64, width: Int) -> List<u8> {
   bytes
 }
 
+fn any_limit(edit rng: Rng) -> Size {
+  pick<Size>(edit rng, [0, 1, 2, 3, 5, Size.largest(), Size.largest()])
+}
+
 fn judgment_of(refusal: WalkRefusal) -> Judgment {
   match refusal {
     :missing(path) => :refused(:missing, path)
@@ -184,13 +188,22 @@ fn compare_once(edit rng: Rng) -> List<Text> {
     base = pick<u64>(edit rng, [0, 8, 0x1000, (1 << 32) - 96, u64.max_value() - 127])
     bytes = any_bytes(edit rng, base, running.pointer_width)
     (memory, address) = (Memory { base, bytes }, base +% 8 * u64(rng.below(20)))
-    limit = pick<Size>(edit rng, [0, 1, 2, 3, 5, Size.largest(), Size.largest()])
+    limit = any_limit(edit rng)
     walked = bound.walk(memory, address, limit)
+    limits = List.filled_by(6, _ => any_limit(edit rng))
+    var walker = bound.start(address)
+    batches = limits.map(size => {
+      batch = walker.next_batch(memory, size)
+      (batch.addresses, batch.ending)
+    })
+
     if judgment is :bound(offsets) {
       expect (walked.addresses, walked.ending)
         == walk_model.walk(offsets, running.pointer_width, memory, address, limit)
+      expect batches == walk_model.batches(offsets, running.pointer_width, memory, address, limits)
     } else {
       expect walked.addresses.is_empty() and walked.ending is :absent
+      expect batches.all(((addresses, ending)) => addresses.is_empty() and ending is :absent)
     }
 
     if walked.ending is :complete and plan.paths[3] is not none {
