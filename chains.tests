@@ -1,4 +1,7 @@
+import random
 import sim
+
+import ./walkers { Walker }
 
 fn site(offset: Size, take pointers: List<Size> = []) -> Site {
   Site { pointers, bit_offset: 8 * offset }
@@ -98,4 +101,74 @@ test "a walk allocates no more than a list that its addresses are pushed on" {
 
   expect count == pushed.size
   expect for_walking <= for_pushing
+}
+
+// The head is never reached. It's behind a pointer so that a copy of the links would allocate.
+test "a walk in batches allocates only each batch's addresses" {
+  items = in_a_row(1000)
+  bytes = bytes_of(items + [each(u64(0), 8, 4000)])
+  (bound, memory) = (BoundWalk(Links { ..plain(), head: site(1, [0]) }), Memory { base: 0, bytes })
+  var pushed = List<u64>(), count = 0
+  for_pushing = sim.bytes_allocated(() => for item in items[..10] { pushed.push_unique(item) })
+  for_walking = sim.bytes_allocated(() => {
+    var walker = bound.start(0)
+    for _ in 0..200 { count += walker.next_batch(memory, 10).addresses.size }
+  })
+
+  expect count == items.size
+  expect for_walking <= 100 * for_pushing
+}
+
+fn batch_of_words(edit walker: Walker, words: [u64], limit: Size) -> (List<u64>, Ending) {
+  bytes = bytes_of(words)
+  walked = walker.next_batch(Memory { base: 0, bytes }, limit)
+  (walked.addresses, walked.ending)
+}
+
+test "an ending stays, even if the memory is mended" {
+  (damage, ending) =
+    each((u64(0), Ending.complete), (u64(999), Ending.unreadable), (u64(8), Ending.looped))
+  var walker = BoundWalk(plain()).start(0)
+  expect batch_of_words(edit walker, [8, damage, 0], 5) == ([8], ending)
+  expect batch_of_words(edit walker, [8, 16, 0], 5) == ([], ending)
+}
+
+test "going on in a memory that has gone is unreadable" {
+  var walker = BoundWalk(plain()).start(0)
+  expect batch_of_words(edit walker, [8, 16, 0], 1) == ([8], :limited)
+  expect batch_of_words(edit walker, [], 1) == ([], :unreadable)
+}
+
+// The scout may be anywhere past the new loop, or may have found the list's end already.
+test "a loop that appears behind the scout doesn't make an endless batch" {
+  items = in_a_row(100)
+  given = each(1..items.size)
+  var words = items + [0] + List.filled(10_000, u64(0)), walker = BoundWalk(plain()).start(0)
+  expect batch_of_words(edit walker, words, given) == (items[..given], :limited)
+
+  words[given] = items[given - 1]
+  (addresses, ending) = batch_of_words(edit walker, words, Size.largest())
+  expect addresses.size == items.size - given and ending is :looped
+}
+
+test "each batch goes on from the last item, and the walk ends, however the memory changes" (
+  seed: u64,
+) {
+  var rng = random.new(seed), walker = BoundWalk(plain()).start(0)
+  var last: u64 = 0, count = 0, ending = Ending.limited
+  while ending is :limited {
+    words = List.filled_by(12, _ => u64(8 * (1 + rng.below(11))))
+    limit = [0, 1, 1, 1, 2, 3, Size.largest()][rng.below(7)]
+    batch = batch_of_words(edit walker, words, limit)
+    for item in batch.0 {
+      expect item == words[Int(last / 8)]
+      last = item
+    }
+
+    count += batch.0.size
+    ending = batch.1
+    expect count <= 8 * words.size
+  }
+
+  expect ending is :looped
 }
