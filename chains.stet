@@ -134,8 +134,15 @@ fn count_before_repeats(addresses: [u64], at: Size, listing: ProofOnly<Listing>)
 // The list of the owner record at an address.
 internal data Chain { links: read Links, memory: Memory, owner: u64 }
 
+internal spec fn Chain.listing(self) -> Listing {
+  Listing { links: @links, memory: @memory, owner: @owner }
+}
+
 // The item that follows one, or else the first. It fails if the list ends there.
 internal fn Chain.after(self, previous: u64?) -> u64 fails Ending {
+  claim if succeeds { @listing().after(previous) == :item(result) }
+  claim if fails ending { @listing().after(previous) == :end(ending) }
+
   pointer = if previous is some(item) {
     @links.pointer_at(@memory, item, @links.next)
   } else {

@@ -32,6 +32,25 @@ pub spec fn Listing.starts_with(self, items: [u64]) -> Bool {
     and every at in 1..items.size { @after(items[at - 1]) == :item(items[at]) }
 }
 
+// Where that many steps from the owner lead. None is the owner, and a list that ends goes back to
+// it, so every list repeats in the end.
+pub spec fn Listing.reached(self, steps: Int) -> u64? {
+  decreases steps
+
+  if steps <= 0 { none } else { @step(@reached(steps - 1)) }
+}
+
+pub spec fn Listing.step(self, previous: u64?) -> u64? {
+  if @after(previous) is :item(item) { item } else { none }
+}
+
+// The list has at least that many different items.
+pub spec fn Listing.has_at_least(self, count: Int) -> Bool {
+  every later in 0..count + 1 {
+    every at in 0..later { @reached(at) != @reached(later) }
+  }
+}
+
 // What follows an item, or else what comes first.
 pub spec fn Listing.after(self, previous: u64?) -> Following {
   opaque
