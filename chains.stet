@@ -38,7 +38,14 @@ internal fn BoundWalk.new(take links: Links?) -> BoundWalk {
 }
 
 // Starts a walk in batches, of the list of the owner record at an address.
-pub fn BoundWalk.start(self, owner: u64) -> Walker { Walker(@links, owner) }
+pub fn BoundWalk.start(self, owner: u64) -> Walker {
+  claim result.links == @links and result.owner == owner
+  claim result.given.is_empty() and result.ending is :limited
+  claim every memory: Memory { result.agrees_with(memory) }
+  claim never panics
+
+  Walker(@links, owner)
+}
 
 // Finds up to `limit` items, in the list of the owner record at an address.
 pub fn BoundWalk.walk(self, memory: Memory, owner: u64, limit: Size) -> Walked {

@@ -27,8 +27,11 @@ pub spec fn Listing.walks_as(self, limit: Int, items: [u64], ending: Ending) -> 
 }
 
 // The owner links to the first of these, and each of them links to the next.
-pub spec fn Listing.starts_with(self, items: [u64]) -> Bool {
-  (items.is_empty() or @after(none) == :item(items[0]))
+pub spec fn Listing.starts_with(self, items: [u64]) -> Bool { @goes_on(none, items) }
+
+// The same, but starting after an item.
+pub spec fn Listing.goes_on(self, previous: u64?, items: [u64]) -> Bool {
+  (items.is_empty() or @after(previous) == :item(items[0]))
     and every at in 1..items.size { @after(items[at - 1]) == :item(items[at]) }
 }
 

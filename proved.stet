@@ -3,8 +3,8 @@
 import ./listings { Listing }
 import ./meanings { Root }
 import ./probes {
-  Alias, Binding, BoundWalk, Layout, Memory, Probe, Reading, Request, Walk, WalkAlias, WalkRequest,
-  Walked,
+  Alias, Binding, BoundWalk, Ending, Layout, Memory, Probe, Reading, Request, Walk, WalkAlias,
+  WalkRequest, Walked, Walker,
 }
 import ./traces { loaded }
 
@@ -155,4 +155,66 @@ pub fn list_items(
   claim if succeeds and not request.is_optional { result.ending is not :absent }
 
   Walk(expected, request, aliases).bind(running).walk(memory, owner, limit)
+}
+
+// While the memory is unchanged, the batches together are just what one call gives.
+pub fn join_batches(walk: BoundWalk, memory: Memory, owner: u64, limits: [Size]) -> Walked {
+  require not limits.is_empty()
+  claim if limits.sum() <= Size.largest() { result == walk.walk(memory, owner, limits.sum()) }
+
+  var walker = walk.start(owner), all = Walked { addresses: [], ending: :limited }
+  for at, limit in limits {
+    invariant walker.links == walk.links and walker.owner == owner and walker.agrees_with(memory)
+    invariant walker.given == all.addresses
+    invariant if at == 0 {
+      all.addresses.is_empty()
+    } else if walk.links is some(links) {
+      Listing { links, memory, owner }.walks_as(limits[..at].sum(), all.addresses, all.ending)
+        and walker.ending == all.ending
+    } else {
+      all.addresses.is_empty() and all.ending is :absent
+    }
+
+    batch = walker.next_batch(memory, limit)
+    all.addresses.extend(batch.addresses)
+    all.ending = batch.ending
+  }
+
+  proof if walk.links is some(links) and limits.sum() <= Size.largest() {
+    one_answer(
+      Listing { links, memory, owner },
+      limits.sum(),
+      all,
+      walk.walk(memory, owner, limits.sum()),
+    )
+  }
+
+  all
+}
+
+proof fn one_answer(listing: Listing, limit: Int, one: Walked, other: Walked) {
+  require listing.walks_as(limit, one.addresses, one.ending)
+  require listing.walks_as(limit, other.addresses, other.ending)
+  claim one == other
+
+  prove every at in 0..min(one.addresses.size, other.addresses.size) {
+    one.addresses[at] == other.addresses[at]
+  }
+}
+
+// Going on for as long as it's limited comes to an end and can't crash, even if the memory keeps
+// changing.
+pub fn last_ending(edit walker: Walker, memories: [Memory], limit: Size) -> Ending {
+  require not memories.is_empty(), limit > 0
+  claim never panics
+  claim terminates
+
+  loop {
+    decreases Size.largest() - walker.given.size
+
+    for memory in memories {
+      ending = walker.next_batch(memory, limit).ending
+      if ending is not :limited { return ending }
+    }
+  }
 }
