@@ -57,7 +57,7 @@ internal fn Scout.finds_more_than(edit self, chain: Chain, count: Size) -> Bool 
 
 fn Scout.advance(edit self, chain: Chain) {
   spec listing = chain.listing()
-  proved require @length is none and @passed < 1 << 60
+  require @length is none, @passed < 3 * (Size.largest() + 1)
   claim @length is not none or @passed == old @passed + 1
   claim if (old self).is_right_about(listing) { @is_right_about(listing) }
 

@@ -15,7 +15,7 @@ grep -q 'has 7 calls of `panic` and 1 loop ' added ||
   { cat added; exit 1; }
 
 cat > src/main.stet <<'END'
-import local/probes { Binding, BoundWalk, Layout, Memory, Probe, Record }
+import local/probes { Binding, BoundWalk, Layout, Memory, Probe, Record, Walker }
 
 fn mark_present(binding: Binding, edit is_present: [Bool]) {
   require is_present.size == binding.size
@@ -45,6 +45,14 @@ pub fn count_items(walk: BoundWalk, memory: Memory, owner: u64, limit: Size) -> 
   claim terminates
 
   walk.walk(memory, owner, limit).addresses.size
+}
+
+pub fn count_batch(edit walker: Walker, memory: Memory, limit: Size) -> Int {
+  claim result <= limit
+  claim never panics
+  claim terminates
+
+  walker.next_batch(memory, limit).addresses.size
 }
 
 fn main() {
