@@ -164,7 +164,6 @@ pub fn join_batches(walk: BoundWalk, memory: Memory, owner: u64, limits: [Size])
 
   var walker = walk.start(owner), all = Walked { addresses: [], ending: :limited }
   for at, limit in limits {
-    invariant walker.links == walk.links and walker.owner == owner and walker.agrees_with(memory)
     invariant walker.given == all.addresses
     invariant if at == 0 {
       all.addresses.is_empty()

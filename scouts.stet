@@ -46,7 +46,6 @@ internal fn Scout.finds_more_than(edit self, chain: Chain, count: Size) -> Bool 
 
   while @length is none and @passed < 3 * (count + 1) {
     decreases if @length is none { 3 * (count + 1) - @passed } else { 0 }
-    invariant if (old self).is_right_about(listing) { @is_right_about(listing) }
 
     @advance(chain)
   }

@@ -69,10 +69,6 @@ pub fn Walker.next_batch(edit self, memory: Memory, limit: Size) -> Walked {
   var addresses = List<u64>()
   while addresses.size <= limit {
     decreases limit - addresses.size
-    invariant @ending is :limited and @given == old @given + addresses and addresses.size <= limit
-    invariant @last == @given.last() and @count == @given.size
-    invariant @count <= max(old @count, memory.bytes.size)
-    invariant chain.listing().goes_on(old @last, addresses)
     invariant if (old self).agrees_with(memory) { @agrees_with(memory) }
 
     proof if (old self).agrees_with(memory) { what_follows(chain.listing(), @given) }

@@ -71,6 +71,5 @@ proof fn first_repeat_has_the_period(listing: Listing, marked: Int, period: Int,
   } by {
     repeat_is_on_the_loop(listing, marked, period, at, later)
     repeat_goes_on(listing, at, later, marked + period - later)
-    if at <= marked { repeat_goes_on(listing, at, later, marked - at) }
   }
 }

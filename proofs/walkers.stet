@@ -47,10 +47,6 @@ proof fn item_is_in_memory(listing: Listing, previous: u64?, item: u64) {
   require listing.after(previous) == :item(item)
   claim 0 <= item + first_offset(listing.links) - listing.memory.base < listing.memory.bytes.size
 
-  prove listing.stored(item, listing.links.next) is :pointer(_) by {
-    unfold listing.after(previous)
-  }
-
   first_pointer_is_in_memory(listing, item, listing.links.next.pointers)
 }
 
