@@ -153,6 +153,27 @@ test "two walks from one bound walk don't disturb each other" {
   expect batch(edit one, 1) == ([0x10c0], :complete)
 }
 
+test "walks can be started from one bound walk on several cores at once" {
+  (bound, bytes, running) = (bound_ring(), ring_bytes(), running_with([sibling, children]))
+  memory = Memory { base: 0x1000, bytes }
+  owners = List.filled(2000, u64(0x1000))
+  right = Probe(expected_kernel(), "task", [:required("pid")])
+    .bind(running)
+    .fold(
+      memory,
+      owners,
+      0,
+      (edit count, at, _) => {
+        var walker = bound.start(owners[at])
+        first = walker.next_batch(memory, at % 4).addresses
+        if first + walker.next_batch(memory, 3).addresses == all_three { count += 1 }
+      },
+      (edit count, take later) => { count += later },
+    )
+
+  expect right == owners.size
+}
+
 fn refusal(walk: Walk, running: Layout) -> Text {
   _ = walk.bind(running) catch e { return "{e}" }
   "bound"
