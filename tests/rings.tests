@@ -1,0 +1,127 @@
+// Rings of several styles, each with its head.
+import ../probes { Ending, Layout, Member, Memory, Record, Type, Walk, WalkRequest }
+
+const list_head = Type.record("list_head")
+
+fn record(name: Str, size: Size, members: [Member]) -> Record { Record { name, size, members } }
+
+fn kernel(records: [Record]) -> Layout {
+  pointer = Type.pointer("list_head")
+  Layout(
+    records + [record("list_head", 16, [:field("next", 0, pointer), :field("prev", 8, pointer)])]
+  )
+}
+
+// Each is an address, and the pointer that it holds.
+fn bytes_with(pointers: [(Int, u64)]) -> List<u8> {
+  var bytes = List.filled(256, u8(0))
+  for (address, pointer) in pointers { bytes.store_le64(address - 0x1000, pointer) }
+  bytes
+}
+
+fn walked(walk: Walk, running: Layout, owner: u64, pointers: [(Int, u64)]) -> (List<u64>, Ending) {
+  bytes = bytes_with(pointers)
+  found = walk.bind(running).walk(Memory { base: 0x1000, bytes }, owner, 100)
+  (found.addresses, found.ending)
+}
+
+const both: List<u64> = [0x1040, 0x1080]
+
+const modules = WalkRequest {
+  owner: "list_head",
+  item: "module",
+  first: "next",
+  next: "list.next",
+  link: "list",
+  head: "",
+}
+
+const module_ring: List<(Int, u64)> = [(0x1020, 0x1048), (0x1048, 0x1088), (0x1088, 0x1020)]
+
+fn module_types() -> Layout {
+  kernel([record("module", 64, [:field("list", 8, list_head)])])
+}
+
+test "a global list is its own head" {
+  types = module_types()
+  walk = Walk(types, modules)
+  expect walked(walk, types, 0x1020, module_ring) == (both, :complete)
+  expect walked(walk, types, 0x1020, module_ring + [(0x1020, 0x1020)]) == ([], :complete)
+  expect walked(walk, types, 0x1020, module_ring + [(0x1088, 0)]) == (both, :null)
+
+  bytes = bytes_with(module_ring)
+  var walker = walk.bind(types).start(0x1020)
+  first = walker.next_batch(Memory { base: 0x1000, bytes }, 1)
+  second = walker.next_batch(Memory { base: 0x1000, bytes }, 1)
+  expect first.addresses == [0x1040] and first.ending == :limited
+  expect second.addresses == [0x1080] and second.ending == :complete
+}
+
+const entries = WalkRequest {
+  owner: "device",
+  item: "entry",
+  first: "q.first",
+  next: "next",
+  head: "q",
+}
+
+const own_entries = WalkRequest { ..entries, owner: "queue", first: "first", head: "" }
+const entry_ring: List<(Int, u64)> = [(0x1020, 0x1040), (0x1050, 0x1080), (0x1090, 0x1020)]
+
+fn queue_types(queue: Str = "queue", q: Member = :field("q", 32, :record("queue"))) -> Layout {
+  entry = Type.pointer("entry")
+  Layout([
+    record("entry", 64, [:field("next", 16, entry)]),
+    record(queue, 16, [:field("first", 0, entry), :field("last", 8, entry)]),
+    record("locked", 24, [:field("inner", 8, :record(queue))]),
+    record("device", 64, [q]),
+  ])
+}
+
+test "a circular queue ends at the queue, whether that's in the owner or is the owner" {
+  types = queue_types()
+  expect walked(Walk(types, entries), types, 0x1000, entry_ring) == (both, :complete)
+  expect walked(Walk(types, own_entries), types, 0x1020, entry_ring) == (both, :complete)
+}
+
+test "a ring whose head isn't named is walked through it" {
+  (types, queues) = (module_types(), queue_types())
+  expect walked(Walk(types, WalkRequest { ..modules, head: none }), types, 0x1020, module_ring)
+    == (both + [0x1018], :looped)
+  expect walked(Walk(queues, WalkRequest { ..entries, head: none }), queues, 0x1000, entry_ring)
+    == (both + [0x1020], :complete)
+}
+
+test "a head that the pointers don't point to has to have first as a field" {
+  expect Walk(queue_types(), WalkRequest { ..entries, head: "" }) fails :wrong_kind(:head, "")
+
+  locked = queue_types(q: :field("q", 24, :record("locked")))
+  expect Walk(locked, WalkRequest { ..entries, first: "q.inner.first" }) fails :wrong_kind(
+    :head,
+    "q",
+  )
+  expect Walk(locked, WalkRequest { ..entries, first: "q.inner.first", head: "q.inner" }) succeeds
+}
+
+test "a head that the pointers don't point to has to keep its record's name" {
+  walk = Walk(queue_types(), entries, [:field("device", "q.first", "q.inner.first")])
+  expect walk.bind(queue_types(q: :field("q", 24, :record("locked")))) fails :wrong_kind("q")
+  expect walk.bind(queue_types("fifo", :field("q", 32, :record("fifo")))) fails :wrong_kind("q")
+}
+
+test "a head that's the owner may have any of the owner's names" {
+  walk = Walk(queue_types(), own_entries, [:owner("fifo")])
+  renamed = queue_types("fifo", :field("q", 32, :record("fifo")))
+  expect walked(walk, renamed, 0x1020, entry_ring) == (both, :complete)
+}
+
+test "a head that the pointers point to has to stay their record, even if it's the owner" {
+  node = Type.pointer("node")
+  running = Layout([
+    record("list_head", 8, [:field("next", 0, node)]),
+    record("node", 8, [:field("next", 0, node)]),
+    record("module", 64, [:field("list", 8, :record("node"))]),
+  ])
+
+  expect Walk(module_types(), modules).bind(running) fails :wrong_kind("")
+}
