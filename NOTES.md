@@ -17,6 +17,7 @@ None.
 11. Walking takes time in proportion to the items given. It looks up no names, and allocates only the place for the addresses. For a walk in batches, the time spent so far is always in proportion to the items and batches given.
 12. A batch starts just after the last item that I was given, and skips nothing.
 13. Going on with a walk can't crash, even if the memory has changed.
+14. If I name a ring's head rightly, the walk never gives it as an item.
 
 ## Other rules
 - Two candidates at the same offset are ambiguous if their widths or signs differ. Those that would be read in just the same way count as one.
@@ -41,8 +42,9 @@ None.
 - A walk's paths are found as a probe's are. First and next end at a pointer, and link and head at a record.
 - The owner and the item are each found as a root record is.
 - A refusal is for the first of these that fails: the owner, the item, first, next, link and head. An optional walk with a missing path is absent, unless another path is refused.
-- Once all the paths are found, their types must agree. First and next point to the link's record, or the item's if there's no link. Link isn't behind a pointer, and head is that same record. The first path that breaks this is refused as of another kind or, in the expected types, is a mistake in the walk.
-- If a path has several types in one place, as in a union, the candidates count as one, as they do for a probe. It's enough that one of a link's or a head's is the record that the pointers point to. But if first or next could point to two different records, there's no telling which was stored, so it's refused as of another kind. An opaque pointer beside a typed one is ignored. In the expected types, a link or a head that's two different records has two meanings, and is a mistake.
+- Once all the paths are found, their types must agree. First and next point to the link's record, or the item's if there's no link. Link isn't behind a pointer, and head is the record that the next rule asks for. The first path that breaks this is refused as of another kind or, in the expected types, is a mistake in the walk.
+- A head that's the pointers' record in the expected types has to be in the running ones. Any other has to keep its record's name, or have one of the owner's if it's the owner. It's a mistake in the walk unless first's path is that head's and one more field name. The owner's path is empty.
+- If a path has several types in one place, as in a union, the candidates count as one, as they do for a probe. It's enough that one of a link's or a head's is the right record. But if first or next could point to two different records, there's no telling which was stored, so it's refused as of another kind. An opaque pointer beside a typed one is ignored. In the expected types, a link or a head that's two different records has two meanings, and is a mistake.
 - A stored 0 is null, so a ring whose head is at address 0 ends with "null".
 - An item counts only if its next pointer can be read, so it isn't given if there's a null on the way to that.
 - If first, or then head, can't be reached, there are no items. A head is only compared with, so its own bytes needn't be in the memory.

@@ -4,6 +4,7 @@ part proofs/walks
 
 import ./chains { BoundWalk, Links }
 import ./layouts { Layout }
+import ./paths { Step }
 import ./probes { BadProbe, Refusal }
 import ./routes { Rewrite, RootNames, Route, only_type, parse }
 import ./search { Candidates, Goal, Site }
@@ -15,7 +16,7 @@ pub data WalkRequest {
   first: Text,         // From the owner to the pointer that starts the list.
   next: Text,          // From an item to the pointer that continues it.
   link: Text? = none,  // From an item to the nested record that those pointers point at.
-  head: Text? = none,  // From the owner to the nested record at which a ring ends.
+  head: Text? = none,  // From the owner to the record at which a ring ends. "" is the owner.
   is_optional: Bool = false,
 }
 
@@ -31,16 +32,21 @@ pub type BadWalk = bad_path(BadProbe) | wrong_kind(Role, Text)
 table need(role: Role) -> Str {
   :first or :next => "a pointer to the link's record, or to the item if there's no link"
   :link           => "a nested record that isn't behind a pointer"
-  :head           => "a nested record of the type that the list's pointers point to"
+  :head           => "a record of the type that the list's pointers point to, or has first as a field"
 }
 
 BadWalk is Shown {
   fn text(self) -> Text {
     match self {
       :bad_path(mistake) => "{mistake}"
-      :wrong_kind(role, path) => "{path} can't be the walk's {role.name}, which is {need(role)}"
+      :wrong_kind(role, path) =>
+        "{subject(path)} can't be the walk's {role.name}, which is {need(role)}"
     }
   }
+}
+
+fn subject(path: Str) -> Str {
+  if path.is_empty() { "the owner" } else { path }
 }
 
 // Like a probe's Refusal, but what's ambiguous may be a record, which has no Location.
@@ -54,6 +60,7 @@ WalkRefusal is Shown {
   fn text(self) -> Text {
     match self {
       :missing(path) => "{Refusal.missing(path)}"
+      :wrong_kind("") => "the owner isn't the record that the list's pointers point to"
       :wrong_kind(path) => "{Refusal.wrong_kind(path)}"
       :ambiguous(path, one, other) => "{path} is ambiguous: it could be {one}, or {other}"
       :ambiguous_root(one, other) => "{Refusal.ambiguous_root(one, other)}"
@@ -67,9 +74,22 @@ pub type Walk {
   item: RootNames,
   first: Route,
   next: Route,
-  link: Route,  // If there's no link, this has no steps, so it leads to the item itself.
-  head: Route?,
+  link: Route,   // If there's no link, this has no steps, so it leads to the item itself.
+  head: Route?,  // This has no steps if it's the owner.
+  head_record: HeadRecord = :pointed_to,
   is_optional: Bool,
+}
+
+// Which record a head has to be in any version: the one that the list's pointers point to, the
+// owner's, or the one of this name.
+type HeadRecord = pointed_to | owner | named(Text)
+
+fn HeadRecord.name_given(self, pointed_to: Str, owner: Str) -> Text {
+  match self {
+    :pointed_to => pointed_to
+    :owner => owner
+    :named(name) => name
+  }
 }
 
 // Where a path leads in one version, and the records that are there or are pointed to from there.
@@ -93,7 +113,10 @@ pub fn Walk.new(expected: Layout, request: WalkRequest, aliases: [WalkAlias] = [
     fail BadWalk.bad_path(mistake)
   }
 
-  if landings.first_misfit() is some((role, path)) { fail :wrong_kind(role, path) }
+  if landings.first_misfit(walk.head_record, request.owner) is some((role, path)) {
+    fail :wrong_kind(role, path)
+  }
+
   walk
 }
 
@@ -118,9 +141,25 @@ fn find_expected(expected: Layout, request: WalkRequest, aliases: [WalkAlias]) -
     (head, head_at) = expected_route(expected, request.owner, :head, path, rewrites)
     walk.head = head
     landings.head = head_at
+
+    // A head of another type can only be told by its having first as a field.
+    if head_at.records is [record]
+        and not first_at.is_only(record)
+        and is_field_of(steps_of(:first, request.first), steps_of(:head, path)) {
+      walk.head_record = if path.is_empty() { :owner } else { :named(record) }
+    }
   }
 
   (walk, landings)
+}
+
+// Only a head's path may be empty.
+fn steps_of(role: Role, path: Str) -> List<Step> fails BadProbe {
+  if role is :head and path.is_empty() { [] } else { parse(path) }
+}
+
+fn is_field_of(inner: [Step], outer: [Step]) -> Bool {
+  inner.starts_with(outer) and inner[outer.size..] is [:field(_)]
 }
 
 // With no path, it leads to the root itself.
@@ -131,7 +170,7 @@ fn expected_route(
   written: Text?,
   rewrites: [Rewrite],
 ) -> (Route, Landing) fails BadProbe | BadWalk {
-  (path, steps) = if written is some(text) { (text, parse(text)) } else { ("", []) }
+  (path, steps) = if written is some(text) { (text, steps_of(role, text)) } else { ("", []) }
   _ = only_type(expected, root, steps, path)
   goal: Goal = if role is (:first | :next) { :pointer } else { :record }
   :found(site, records) = Candidates.at_root(root).after(expected, steps).walk_outcome(goal)
@@ -174,7 +213,7 @@ pub fn Walk.bind(self, running: Layout) -> BoundWalk fails WalkRefusal {
   (some(first_at), some(next_at), some(link_at)) = (first, next, link) else return BoundWalk(none)
   landings = Landings { first: first_at, next: next_at, link: link_at, head }
   proof misfit_is_disagreement(self, Version { running, owner, item }, landings)
-  if landings.first_misfit() is some((_, path)) { fail :wrong_kind(path) }
+  if landings.first_misfit(@head_record, owner) is some((_, path)) { fail :wrong_kind(path) }
   BoundWalk(Links {
     pointer_width: running.pointer_width,
     first: first_at.site,
@@ -205,7 +244,7 @@ spec fn Walk.has_links(self, version: Version, links: Links) -> Bool {
     and @types_agree(version)
 }
 
-// First and next point to the link's record, and head is that record.
+// First and next point to the link's record, and head is the record that it has to be.
 spec fn Walk.types_agree(self, version: Version) -> Bool {
   opaque
 
@@ -214,7 +253,9 @@ spec fn Walk.types_agree(self, version: Version) -> Bool {
     @link.ends(running, item).name(:record, record)
       and point_only_to(@first.ends(running, owner), record)
       and point_only_to(@next.ends(running, item), record)
-      and if @head is some(head) { head.ends(running, owner).name(:record, record) }
+      and if @head is some(head) {
+        head.ends(running, owner).name(:record, @head_record.name_given(record, owner))
+      }
   }
 }
 
@@ -279,11 +320,14 @@ fn Walk.locate(self, route: Route, goal: Goal, running: Layout, root: Str) -> La
 
 // The first path whose type doesn't agree with the link's. A pointer that could be to either of two
 // records doesn't, since there's no telling which it's used for.
-fn Landings.first_misfit(self) -> (Role, Text)? {
+fn Landings.first_misfit(self, head_record: HeadRecord, owner: Str) -> (Role, Text)? {
   record = @link.records.first_where(each => @first.is_only(each)) else return (:first, @first.path)
   if not @next.is_only(record) { return (:next, @next.path) }
   if not @link.site.pointers.is_empty() { return (:link, @link.path) }
-  if @head is some(head) and not head.records.has(record) { return (:head, head.path) }
+  if @head is some(head) and not head.records.has(head_record.name_given(record, owner)) {
+    return (:head, head.path)
+  }
+
   none
 }
 

@@ -9,7 +9,7 @@ proof fn misfit_is_disagreement(walk: Walk, version: Version, landings: Landings
     (route, head) => route is none and head is none
   }
 
-  claim (landings.first_misfit() is none)
+  claim (landings.first_misfit(walk.head_record, version.owner) is none)
     == (walk.types_agree(version) and landings.link.site.pointers.is_empty())
 
   prove every record: Text {

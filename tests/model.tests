@@ -20,7 +20,7 @@ pub fn written(path: [Move]) -> Text {
     :arrow => "->"
   })
 
-  pieces.join("")[1..].replace("->.", "->")
+  pieces.join("").trim_prefix(".").replace("->.", "->")
 }
 
 // Returns the records that the probe could take for its root.

@@ -1,5 +1,5 @@
 // Rings of several styles, each with its head.
-import ../probes { Ending, Layout, Member, Memory, Record, Type, Walk, WalkRequest }
+import ../probes { Ending, Layout, Member, Memory, Record, Type, Walk, WalkRefusal, WalkRequest }
 
 const list_head = Type.record("list_head")
 
@@ -124,4 +124,6 @@ test "a head that the pointers point to has to stay their record, even if it's t
   ])
 
   expect Walk(module_types(), modules).bind(running) fails :wrong_kind("")
+  expect "{WalkRefusal.wrong_kind("")}"
+    == "the owner isn't the record that the list's pointers point to"
 }

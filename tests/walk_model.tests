@@ -4,7 +4,8 @@ import ../probes { Ending, Memory, Type }
 import ./model { Move, Program, Rename, Spot, Verdict, written }
 import ./plain
 
-// The paths are first, next, link and head. Only the last two can be none.
+// The paths are first, next, link and head. Only the last two can be none, and head is empty if
+// it's the owner.
 pub data Plan { owner: Text, item: Text, paths: List<List<Move>?>, is_optional: Bool }
 
 // The offsets of each of a plan's paths, as in a Spot.
@@ -41,15 +42,24 @@ pub fn judge(
   }
 
   if is_absent { return :absent }
-  if misfit(found, item else "") is some(role) {
+  if misfit(found, item else "", other_head(plan, expected, owner else "")) is some(role) {
     return :refused(:wrong_kind, written(plan.paths[role] else []))
   }
 
   :bound(found.map(spots => spots.first().map(spot => spot.offsets)))
 }
 
+// The type that the head has to have, if it isn't the pointers' record in the expected types.
+fn other_head(plan: Plan, expected: Program, owner: Text) -> Type? {
+  [some(first), _, _, some(head)] = plan.paths else return none
+  from_owner = Program { ..expected, root: plan.owner }
+  type = model.type_at(from_owner, head)
+  if type is :record(name) and model.type_at(from_owner, first) == :pointer(name) { return none }
+  if head.is_empty() { :record(owner) } else { type }
+}
+
 // The position of the first path whose type doesn't agree.
-fn misfit(found: [List<Spot>], item: Text) -> Int? {
+fn misfit(found: [List<Spot>], item: Text, head: Type?) -> Int? {
   links: List<Type> = if found[2].is_empty() {
     [:record(item)]
   } else {
@@ -60,7 +70,7 @@ fn misfit(found: [List<Spot>], item: Text) -> Int? {
   if not links.has(record) { return 0 }
   if pointed_at(found[1]) != [record] { return 1 }
   if found[2].any(spot => spot.offsets.size > 1) { return 2 }
-  if not found[3].is_empty() and found[3].all(spot => spot.type != record) { return 3 }
+  if not found[3].is_empty() and found[3].all(spot => spot.type != (head else record)) { return 3 }
   none
 }
 

@@ -16,7 +16,11 @@ fn usual_fields(group: Text, task: Text) -> List<(Text, Size, List<(Text, Type)>
     ("other", 24, [("next", :pointer("other"))]),
     ("extra", 48, lists),
     (task, 48, lists + [("extra", :pointer("extra"))]),
-    (group, 72, lists + [("extra", :pointer("extra")), ("idle", :record(task))]),
+    (
+      group,
+      72,
+      lists + [("extra", :pointer("extra")), ("idle", :record(task)), ("own", :record("extra"))],
+    ),
   ]
 }
 
@@ -63,6 +67,7 @@ fn any_running(edit rng: Rng) -> Program {
 }
 
 fn path_of(text: Str) -> List<Move> {
+  if text.is_empty() { return [] }
   text.replace("->", ".>.")
     .split('.')
     .map(name => if name == ">" { Move.arrow } else { :name(name) })
@@ -74,7 +79,11 @@ fn any_plan(edit rng: Rng) -> Plan {
   (in_owner, in_item) =
     (pick<Text>(edit rng, ["", "", "extra->"]), pick<Text>(edit rng, ["", "", "extra->"]))
   is_ring = rng.chance(0.6)
-  paths: List<Text?> = if rng.chance(0.6) {
+  paths: List<Text?> = if rng.chance(0.25) {
+    // The head has first as a field, and may be the owner, or a record of another type.
+    head = if owner == "group" { pick<Text>(edit rng, ["", "idle", "own", "own"]) } else { "" }
+    ["{head}.next".trim_prefix("."), "{in_item}next", none, head]
+  } else if rng.chance(0.6) {
     [
       "{in_owner}kids.next",
       "{in_item}peer.next",
@@ -107,6 +116,7 @@ const known_renames: List<(Text, Text, Text)> = [
   ("group", "kids", "kids2"),
   ("group", "kids", "extra->kids"),
   ("group", "idle", "kids"),
+  ("group", "own", "idle"),
   ("node", "next", "next2"),
 ]
 
