@@ -233,3 +233,45 @@ test "a misspelled alias is a mistake in the probe" {
   expect probe_for("pid", [:field("task", "pdi", "id")]) fails :unknown_path("pdi")
   expect probe_for("pid", [:field("task", "pid", "id.")]) fails :bad_syntax(_)
 }
+
+const pid = Member.field("pid", 16, :signed(32))
+const real_parent = Member.field("real_parent", 8, :pointer("task"))
+
+fn parent_probe(request: Request) -> Probe {
+  expected = task_with([:field("parent", 0, :pointer("task")), pid])
+  Probe(expected, "task", [request], [:field("task", "parent", "real_parent")])
+}
+
+fn read_parents(probe: Probe, running: Layout) -> List<Reading> {
+  var bytes = List.filled(256, u8(0))
+  bytes.store_le64(0, 0x1040)
+  bytes.store_le64(8, 0x1080)
+  bytes.store_le32(0x50, 7)
+  bytes.store_le32(0x90, 9)
+  probe.bind(running).read(Memory { base: 0x1000, bytes }, 0x1000)
+}
+
+test "a path that could go through an opaque pointer is refused, even if an alias finds a field" {
+  probe = parent_probe(each(Request.required("parent->pid"), :optional("parent->pid")))
+  opaque = Member.field("parent", 0, :opaque_pointer)
+  typed = Member.field("parent", 0, :pointer("task"))
+  expect probe.bind(task_with([opaque, real_parent, pid])) fails :wrong_kind("parent->pid")
+  expect probe.bind(task_with([opaque, typed, pid])) fails :wrong_kind("parent->pid")
+  expect probe.bind(task_with([typed, real_parent, pid])) fails :ambiguous("parent->pid", _, _)
+  expect probe.bind(task_with([opaque, typed, real_parent, pid])) fails :ambiguous(_, _, _)
+}
+
+test "only an opaque pointer that would be followed in the running version stops a path" {
+  probe = parent_probe(:required("parent->pid"))
+  integer = Member.field("parent", 0, :signed(64))
+  expect read_parents(probe, task_with([real_parent, pid])) == [:signed(9)]
+  expect read_parents(probe, task_with([integer, real_parent, pid])) == [:signed(9)]
+
+  opaque = Member.field("parent", 0, :opaque_pointer)
+  expect read_parents(parent_probe(:required("parent")), task_with([opaque, pid]))
+    == [:pointer(0x1040)]
+
+  typed = Member.field("parent", 0, :pointer("task"))
+  from_union = Probe(task_with([opaque, typed, pid]), "task", [:required("parent->pid")])
+  expect read_parents(from_union, task_with([typed, pid])) == [:signed(7)]
+}

@@ -207,6 +207,14 @@ test "a head can move behind a pointer, but a link can't" {
   expect moved.bind(with_family(children, "sibling")) fails :wrong_kind("sibling")
 }
 
+test "a walk's path that could go through an opaque pointer is refused, even if it's optional" {
+  (field, path) = each(("children", "children.next"), ("sibling", "sibling.next"))
+  aliases: List<WalkAlias> = [:field("task", field, "family->{field}")]
+  running = running_with([sibling, children, :field("family", 0, :opaque_pointer)])
+  walk = Walk(expected_kernel(), each(ring, optional_ring), aliases)
+  expect refusal(walk, running) == "{path} leads to or through a field of another kind"
+}
+
 test "a walk whose expected types don't agree is a mistake" {
   types = expected_kernel()
   expect Walk(types, WalkRequest { ..ring, link: none }) fails :wrong_kind(:first, "children.next")
