@@ -13,6 +13,7 @@ import ./paths
 import ./routes { Rewrite, RootNames, Route, only_type, parse }
 import ./scalars { scalar_of }
 import ./search { Outcome }
+import ./spots { Spots }
 import ./walkers
 import ./walks
 
@@ -180,9 +181,10 @@ pub fn Probe.bind(self, running: Layout) -> Binding fails Refusal {
 }
 
 // Every spot of the expected kind is at the target, and there is one. Or else the path is optional,
-// and is missing.
+// and is missing. Either way, it couldn't mean something else behind an opaque pointer.
 spec fn Query.allows(self, running: Layout, root: Text, target: Target?) -> Bool {
-  spots = @route.ends(running, root).all
+  Spots { all: spots, is_incomplete } = @route.ends(running, root)
+  if is_incomplete { return false }
   Target { location, expected } = target else return @is_optional and @is_missing(running, root)
   expected == @expected and Outcome.found(location).is_right_for(running, @expected.kind(), spots)
 }

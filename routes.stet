@@ -123,8 +123,10 @@ spec fn Route.spots(self, running: Layout, root: Text, n: Int, count: Int) -> Sp
   leg = @legs[count - 1]
   earlier = @spots(running, root, n, count - 1)
   if leg.to != n { return earlier }
+  by_leg = @spots(running, root, leg.from, @legs.size).after(running, leg.steps)
   Spots {
-    all: earlier.all + @spots(running, root, leg.from, @legs.size).after(running, leg.steps).all,
+    all: earlier.all + by_leg.all,
+    is_incomplete: earlier.is_incomplete or by_leg.is_incomplete,
   }
 }
 

@@ -13,13 +13,19 @@ pub spec fn root_spot(record: Text) -> Spot {
   Spot { pointers: [], bit_offset: 0, type: :record(record) }
 }
 
-// Unlike a list in code, this can be of any size.
-pub spec data Spots { all: List<Spot?> }
+// Unlike a list in code, this can be of any size. It's incomplete if a step would have had to
+// follow an opaque pointer, since there may be more spots behind that.
+pub spec data Spots { all: List<Spot?>, is_incomplete: Bool = false }
 
 pub spec fn Spots.after(self, layout: Layout, steps: [Step]) -> Spots {
   last = steps.last() else return self
   before = @after(layout, steps[..steps.size - 1])
-  Spots { all: before.all.flat_map(spot => next_spots(layout, spot, last)) }
+  Spots {
+    all: before.all.flat_map(spot => next_spots(layout, spot, last)),
+    is_incomplete: before.is_incomplete
+      or (last is :follow
+        and any each in before.all { each is some(spot) and spot.type is :opaque_pointer }),
+  }
 }
 
 pub spec fn next_spots(layout: Layout, from: Spot?, step: Step) -> [Spot?] {
@@ -86,6 +92,11 @@ pub spec fn Spots.are_only_on(self, goal: Goal, site: Site) -> Bool {
   @reach(goal, site) and every each in @all {
     if each is some(spot) and spot.meets(goal) { spot.is_on(site) }
   }
+}
+
+// The same, and no other could be behind an opaque pointer.
+pub spec fn Spots.settle_on(self, goal: Goal, site: Site) -> Bool {
+  not @is_incomplete and @are_only_on(goal, site)
 }
 
 pub spec fn Spots.reach(self, goal: Goal, site: Site) -> Bool {

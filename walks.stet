@@ -230,15 +230,15 @@ data Version { running: Layout, owner: Text, item: Text }
 spec fn Walk.has_links(self, version: Version, links: Links) -> Bool {
   Version { running, owner, item } = version
   links.pointer_width == running.pointer_width
-    and @first.ends(running, owner).are_only_on(:pointer, links.first)
-    and @next.ends(running, item).are_only_on(:pointer, links.next)
+    and @first.ends(running, owner).settle_on(:pointer, links.first)
+    and @next.ends(running, item).settle_on(:pointer, links.next)
     and (any site: Site {
-      @link.ends(running, item).are_only_on(:record, site)
+      @link.ends(running, item).settle_on(:record, site)
         and site.pointers.is_empty()
         and site.bit_offset / 8 == links.link_offset
     })
     and (match (@head, links.head) {
-      (some(route), some(site)) => route.ends(running, owner).are_only_on(:record, site)
+      (some(route), some(site)) => route.ends(running, owner).settle_on(:record, site)
       (route, site) => route is none and site is none
     })
     and @types_agree(version)
@@ -280,18 +280,19 @@ spec fn Walk.may_be_absent(self, version: Version) -> Bool {
 }
 
 spec fn is_missing(route: Route, goal: Goal, running: Layout, root: Text) -> Bool {
-  route.ends(running, root).never_meet(goal) and route.keeps_its_kinds(running, root)
+  spots = route.ends(running, root)
+  not spots.is_incomplete and spots.never_meet(goal) and route.keeps_its_kinds(running, root)
 }
 
 spec fn is_refused(route: Route, goal: Goal, running: Layout, root: Text) -> Bool {
   not is_missing(route, goal, running, root)
-    and every site: Site { not route.ends(running, root).are_only_on(goal, site) }
+    and every site: Site { not route.ends(running, root).settle_on(goal, site) }
 }
 
 spec fn Landing.is_for(self, goal: Goal, spots: Spots) -> Bool {
-  spots.are_only_on(goal, @site)
+  spots.settle_on(goal, @site)
     and (every other: Site {
-      if spots.are_only_on(goal, other) { other == @site }
+      if spots.settle_on(goal, other) { other == @site }
     })
     and every record: Text { @records.has(record) == spots.name(goal, record) }
 }
@@ -307,7 +308,7 @@ fn Walk.locate(self, route: Route, goal: Goal, running: Layout, root: Str) -> La
   claim if succeeds and result is some(landing) {
     landing.is_for(goal, spots)
   } else {
-    every site: Site { not spots.are_only_on(goal, site) }
+    every site: Site { not spots.settle_on(goal, site) }
   }
 
   match route.search(running, root).walk_outcome(goal) {

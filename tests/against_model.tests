@@ -339,3 +339,35 @@ test "the random cases reach all four refusals, all eight readings and the rarer
   expect counts.size == wanted.size
   for name in wanted { expect counts[name] >= 10 }
 }
+
+fn with_some_opaque(edit rng: Rng, members: [Member]) -> List<Member> {
+  members.map(member => match member {
+    :field(name, offset, :pointer(_)) if rng.chance(0.3) => :field(name, offset, :opaque_pointer)
+    :anonymous(offset, inner) => :anonymous(offset, with_some_opaque(edit rng, inner))
+    else => member
+  })
+}
+
+// This needs no model. A description that says less can't be a reason to be sure of more.
+test "a path that's bound without some pointers' types is bound in the same way with them" (
+  seed: u64,
+) {
+  var rng = random.new(seed)
+  (expected, running) = (any_expected(edit rng), any_running(edit rng))
+  records = running.records.map(record => Record {
+    ..record,
+    members: with_some_opaque(edit rng, record.members),
+  })
+
+  (full, vague) = (layout_of(running), layout_of(Program { ..running, records }))
+  renames = known_renames.filter(
+    rename => rng.chance(0.5) and model.has_one_meaning(expected, rename.record, rename.from)
+  )
+  for _ in 0..30 {
+    path = any_path(edit rng)
+    if not model.has_one_meaning(expected, "node", path) { continue }
+    probe = Probe(layout_of(expected), "node", [:optional(written(path))], renames.map(alias_of))
+    binding = probe.bind(vague) catch _ { continue }
+    expect probe.bind(full).groups == binding.groups
+  }
+}

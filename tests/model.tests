@@ -33,9 +33,32 @@ pub fn judge(expected: Program, running: Program, path: [Move], renames: [Rename
   all = spellings(expected, path, 0, renames)
   match without_repeats(matches(expected, running, path, renames)) {
     [] => if has_changed_kind(running, all, wanted) { :wrong_kind } else { :missing }
-    [only] => :found(only)
+    [only] => if follows_opaque(expected, running, path, renames) {
+      :wrong_kind
+    } else {
+      :found(only)
+    }
     else => :ambiguous
   }
+}
+
+// Whether some spelling has an arrow straight after an opaque pointer.
+pub fn follows_opaque(
+  expected: Program,
+  running: Program,
+  path: [Move],
+  renames: [Rename],
+) -> Bool {
+  for spelling in spellings(expected, path, 0, renames) {
+    for at, move in spelling {
+      if move is :arrow
+          and walk(running, spelling[..at]).any(spot => spot.type is :opaque_pointer) {
+        return true
+      }
+    }
+  }
+
+  false
 }
 
 // Everywhere that a path could lead, with the kind that it has in the expected types.

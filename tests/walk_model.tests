@@ -24,10 +24,11 @@ pub fn judge(
   for role, maybe in plan.paths {
     path = maybe else continue
     (old_root, new_root) = if role is (0 | 3) { (plan.owner, owner) } else { (plan.item, item) }
-    var verdict = Verdict.missing
+    var verdict = Verdict.missing, follows_opaque = false
     if new_root is some(root) {
       (before, after) = (Program { ..expected, root: old_root }, Program { ..running, root })
       found[role] = model.matches(before, after, path, renames)
+      follows_opaque = model.follows_opaque(before, after, path, renames)
       if found[role].is_empty() { verdict = model.judge(before, after, path, renames) }
     }
 
@@ -35,6 +36,7 @@ pub fn judge(
       return :refused(:ambiguous, written(path))
     }
 
+    if follows_opaque { return :refused(:wrong_kind, written(path)) }
     if found[role].is_empty() {
       if not (plan.is_optional and verdict is :missing) { return :refused(verdict, written(path)) }
       is_absent = true
