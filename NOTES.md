@@ -18,10 +18,12 @@ None.
 12. A batch starts just after the last item that I was given, and skips nothing.
 13. Going on with a walk can't crash, even if the memory has changed.
 14. If I name a ring's head rightly, the walk never gives it as an item.
+15. A path is never bound while it could mean something else behind an opaque pointer.
 
 ## Other rules
 - Two candidates at the same offset are ambiguous if their widths or signs differ. Those that would be read in just the same way count as one.
-- An optional field that has changed kind stops the binding, and so does an optional path through a pointer that has become opaque. A field of the wrong kind is ignored if another candidate has the right one.
+- An optional field that has changed kind stops the binding. A field of the wrong kind is ignored if another candidate has the right one.
+- A path is refused as of another kind if any mix of its names and aliases would have to follow an opaque pointer in the running version, even if it's optional, another mix finds a field, or a typed pointer has the same name and place. A path that's ambiguous without that mix is refused as ambiguous.
 - The kinds are integer, float, pointer, array and record. Sign and width aren't part of a kind, and nor is what a pointer points to, though a path can't go through an opaque one. A record that became a pointer has changed kind, and needs an alias.
 - A field hasn't changed kind if an alias allows the kind that it has. With the alias `cred->uid`, the path `cred.uid` is just missing if `cred` is a record or a pointer, and has no `uid`.
 - Ambiguity is judged on the whole path. A name that's repeated is fine if the rest of the path matches under only one, or leads to the same place under both.
@@ -44,7 +46,7 @@ None.
 - A refusal is for the first of these that fails: the owner, the item, first, next, link and head. An optional walk with a missing path is absent, unless another path is refused.
 - Once all the paths are found, their types must agree. First and next point to the link's record, or the item's if there's no link. Link isn't behind a pointer, and head is the record that the next rule asks for. The first path that breaks this is refused as of another kind or, in the expected types, is a mistake in the walk.
 - A head that's the pointers' record in the expected types has to be in the running ones. Any other has to keep its record's name, or have one of the owner's if it's the owner. It's a mistake in the walk unless first's path is that head's and one more field name. The owner's path is empty.
-- If a path has several types in one place, as in a union, the candidates count as one, as they do for a probe. It's enough that one of a link's or a head's is the right record. But if first or next could point to two different records, there's no telling which was stored, so it's refused as of another kind. An opaque pointer beside a typed one is ignored. In the expected types, a link or a head that's two different records has two meanings, and is a mistake.
+- If a path has several types in one place, as in a union, the candidates count as one, as they do for a probe. It's enough that one of a link's or a head's is the right record. But if first or next could point to two different records, there's no telling which was stored, so it's refused as of another kind. An opaque pointer beside a typed one is ignored where first or next ends. In the expected types, a link or a head that's two different records has two meanings, and is a mistake.
 - A stored 0 is null, so a ring whose head is at address 0 ends with "null".
 - An item counts only if its next pointer can be read, so it isn't given if there's a null on the way to that.
 - If first, or then head, can't be reached, there are no items. A head is only compared with, so its own bytes needn't be in the memory.

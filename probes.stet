@@ -204,7 +204,9 @@ spec fn Query.can_bind(self, running: Layout, root: Text) -> Bool {
 fn Query.locate(self, running: Layout, root: Str) -> Outcome {
   claim if result is :found(location) { location.scalar.kind() == @expected.kind() }
 
-  outcome = @route.search(running, root).outcome(running, @expected.kind())
+  candidates = @route.search(running, root)
+  outcome = candidates.outcome(running, @expected.kind())
+  if candidates.is_incomplete and outcome is not :ambiguous(_, _) { return :wrong_kind }
   if outcome is :wrong_kind and @route.aliases_allow_kinds(running, root) {
     :missing
   } else {

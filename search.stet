@@ -38,7 +38,11 @@ inline fn Place.part(self, offset: i128, type: Type) -> Place {
 
 // The places that the steps so far could mean. A step that's ambiguous isn't an error yet, since
 // the rest of the path may only match in one of them.
-pub type Candidates { places: Map<Type, List<Place>> = Map(), saw_wrong_kind: Bool = false }
+pub type Candidates {
+  places: Map<Type, List<Place>> = Map(),
+  saw_wrong_kind: Bool = false,
+  pub readonly is_incomplete: Bool = false,  // There may be more behind an opaque pointer.
+}
   claim every type, places in @places {
     0 < places.size <= 2
       and (every place in places { place.type == type })
@@ -62,9 +66,11 @@ pub spec fn Candidates.covers(self, spot: Spot?) -> Bool {
 
 // The candidates are some of these spots, and cover the rest.
 pub spec fn Candidates.stands_for(self, spots: Spots) -> Bool {
-  (every spot in spots.all { @covers(spot) }) and every spot: Spot? {
-    if @has(spot) { spots.all.has(spot) }
-  }
+  @is_incomplete == spots.is_incomplete
+    and (every spot in spots.all { @covers(spot) })
+    and every spot: Spot? {
+      if @has(spot) { spots.all.has(spot) }
+    }
 }
 
 pub type Outcome = found(Location) | ambiguous(Location, Location) | wrong_kind | missing
@@ -298,6 +304,7 @@ fn Candidates.add(edit self, take place: Place) {
 }
 
 pub fn Candidates.merge(edit self, other: Candidates) {
+  claim @is_incomplete == (old @is_incomplete or other.is_incomplete)
   claim every spot: Spot? {
     if (old self).covers(spot) or other.covers(spot) { @covers(spot) }
   }
@@ -307,6 +314,7 @@ pub fn Candidates.merge(edit self, other: Candidates) {
   }
 
   @saw_wrong_kind = @saw_wrong_kind or other.saw_wrong_kind
+  @is_incomplete = @is_incomplete or other.is_incomplete
   places = other.all_places()
   for at, place in places {
     invariant every done in places[..at] { @covers(done.spot()) }
@@ -341,7 +349,13 @@ fn Candidates.after_step(self, layout: Layout, step: Step) -> Candidates {
     }
   }
 
-  var next = Candidates { saw_wrong_kind: @saw_wrong_kind }
+  claim every spots: Spots {
+    if @stands_for(spots) { result.is_incomplete == spots.is_incomplete_after(step) }
+  }
+
+  prove if @places.get(:opaque_pointer) is some(opaque) { @has(opaque[0].spot()) }
+  is_incomplete = @is_incomplete or (step is :follow and @places.has(:opaque_pointer))
+  var next = Candidates { saw_wrong_kind: @saw_wrong_kind, is_incomplete }
   places = @all_places()
   for at, place in places {
     invariant every done in places[..at] { next.covers_step(layout, done.spot(), step) }

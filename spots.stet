@@ -22,10 +22,14 @@ pub spec fn Spots.after(self, layout: Layout, steps: [Step]) -> Spots {
   before = @after(layout, steps[..steps.size - 1])
   Spots {
     all: before.all.flat_map(spot => next_spots(layout, spot, last)),
-    is_incomplete: before.is_incomplete
-      or (last is :follow
-        and any each in before.all { each is some(spot) and spot.type is :opaque_pointer }),
+    is_incomplete: before.is_incomplete_after(last),
   }
+}
+
+pub spec fn Spots.is_incomplete_after(self, step: Step) -> Bool {
+  @is_incomplete
+    or (step is :follow
+      and any each in @all { each is some(spot) and spot.type is :opaque_pointer })
 }
 
 pub spec fn next_spots(layout: Layout, from: Spot?, step: Step) -> [Spot?] {

@@ -311,9 +311,11 @@ fn Walk.locate(self, route: Route, goal: Goal, running: Layout, root: Str) -> La
     every site: Site { not spots.settle_on(goal, site) }
   }
 
-  match route.search(running, root).walk_outcome(goal) {
-    :found(site, records) => Landing { path: route.path, site, records }
+  candidates = route.search(running, root)
+  match candidates.walk_outcome(goal) {
     :ambiguous(one, other) => fail :ambiguous(route.path, one, other)
+    _ if candidates.is_incomplete => fail :wrong_kind(route.path)
+    :found(site, records) => Landing { path: route.path, site, records }
     :wrong_kind if not route.aliases_allow_kinds(running, root) => fail :wrong_kind(route.path)
     :wrong_kind | :missing => if @is_optional { none } else { fail :missing(route.path) }
   }
