@@ -1,5 +1,7 @@
 // Rings of several styles, each with its head.
-import ../probes { Ending, Layout, Member, Memory, Record, Type, Walk, WalkRefusal, WalkRequest }
+import ../probes {
+  Ending, Layout, Member, Memory, Record, Type, Walk, WalkAlias, WalkRefusal, WalkRequest,
+}
 
 const list_head = Type.record("list_head")
 
@@ -126,4 +128,62 @@ test "a head that the pointers point to has to stay their record, even if it's t
   expect Walk(module_types(), modules).bind(running) fails :wrong_kind("")
   expect "{WalkRefusal.wrong_kind("")}"
     == "the owner isn't the record that the list's pointers point to"
+}
+
+const family = WalkRequest {
+  owner: "task",
+  item: "task",
+  first: "children.next",
+  next: "sibling.next",
+  link: "sibling",
+  head: "children",
+}
+
+const children = Member.field("children", 8, list_head)
+const sibling = Member.field("sibling", 24, list_head)
+const wrapped_sibling = Member.field("sibling", 24, :record("wrap"))
+const in_node = WalkAlias.field("task", "sibling", "sibling.node")
+
+fn task_types(members: [Member]) -> Layout {
+  kernel([record("task", 64, members), record("wrap", 24, [:field("node", 8, list_head)])])
+}
+
+fn family_walk(aliases: [WalkAlias], is_optional: Bool = false) -> Walk {
+  Walk(task_types([children, sibling]), WalkRequest { ..family, is_optional }, aliases)
+}
+
+test "a link can move into a record of its own name" {
+  running = task_types([children, wrapped_sibling])
+  pointers: List<(Int, u64)> = [(0x1008, 0x1060), (0x1060, 0x10a0), (0x10a0, 0x1008)]
+  expect walked(family_walk([in_node]), running, 0x1000, pointers) == (both, :complete)
+}
+
+test "a head can move into a record of its own name" {
+  walk = family_walk([:field("task", "children", "children.node")])
+  running = task_types([:field("children", 8, :record("wrap")), :field("sibling", 40, list_head)])
+  pointers: List<(Int, u64)> = [(0x1010, 0x1068), (0x1068, 0x10a8), (0x10a8, 0x1010)]
+  expect walked(walk, running, 0x1000, pointers) == (both, :complete)
+}
+
+test "a queue can move into a record of its own name" {
+  walk = Walk(queue_types(), entries, [:field("device", "q", "q.inner")])
+  running = queue_types(q: :field("q", 24, :record("locked")))
+  expect walked(walk, running, 0x1000, entry_ring) == (both, :complete)
+}
+
+test "two links of the right record are still ambiguous" {
+  walk = family_walk([in_node, :field("task", "sibling", "peers")])
+  running = task_types([children, wrapped_sibling, :field("peers", 48, list_head)])
+  expect walk.bind(running) fails :ambiguous("sibling.next", _, _)
+}
+
+test "a link's record only settles it once first and next are found, and point to one record" {
+  walk = family_walk([in_node, :field("task", "children.next", "eldest")], is_optional: true)
+  eldest = Member.field("eldest", 0, each(Type.pointer("task"), :opaque_pointer))
+  expect walk.bind(task_types([wrapped_sibling])) fails :ambiguous("sibling", _, _)
+  expect walk.bind(task_types([eldest, wrapped_sibling])) fails :ambiguous("sibling", _, _)
+
+  // Now only the head is missing.
+  running = task_types([:field("eldest", 0, :pointer("list_head")), wrapped_sibling])
+  expect walked(walk, running, 0x1000, []) == ([], :absent)
 }
