@@ -14,9 +14,11 @@ data Build {
   style: Style,
   pointer_width: PointerWidth,
   owner: Text,
-  pointer_at: Size,      // In a node or a queue.
-  links_at: List<Size>,  // In an item. They're plain pointers if the style has no link.
-  heads_at: List<Size>,  // In an owner.
+  pointer_at: Size,          // In a node or a queue.
+  links_at: List<Size>,      // In an item. They're plain pointers if the style has no link.
+  heads_at: List<Size>,      // In an owner.
+  link_inset: Size? = none,  // Each link has moved this far into a record that took its name.
+  head_inset: Size? = none,  // So has each head.
 }
 
 const links: List<Text> = ["link", "link2"]
@@ -38,6 +40,13 @@ fn any_build(edit rng: Rng, style: Style) -> Build {
     links_at: two_offsets(edit rng, item_size),
     heads_at: two_offsets(edit rng, owner_size),
   }
+}
+
+fn any_rebuild(edit rng: Rng, style: Style) -> Build {
+  var build = any_build(edit rng, style)
+  if style.has_link and rng.chance(0.5) { build.link_inset = 8 * rng.below(3) }
+  if not style.is_own_head and rng.chance(0.5) { build.head_inset = 8 * rng.below(3) }
+  build
 }
 
 // There's one near the start of each half of a record.
@@ -62,14 +71,28 @@ fn Build.owner_record(self) -> Text {
 
 fn Build.layout(self) -> Layout {
   pointer = Type.pointer(@pointed_to())
-  link: Type = if @style.has_link { :record("node") } else { pointer }
+  link: Type = if @link_inset is not none {
+    :record("link_wrap")
+  } else if @style.has_link {
+    :record("node")
+  } else {
+    pointer
+  }
+
+  head = Type.record(if @head_inset is not none { "head_wrap" } else { @head_record() })
   var records: List<Record> = [
     Record { name: "node", size: 24, members: [:field("next", @pointer_at, pointer)] },
     Record { name: "item", size: item_size, members: pair(links, @links_at, link) },
+    Record { name: @owner, size: owner_size, members: pair(heads, @heads_at, head) },
     Record {
-      name: @owner,
-      size: owner_size,
-      members: pair(heads, @heads_at, :record(@head_record())),
+      name: "link_wrap",
+      size: 40,
+      members: [:field("inner", @link_inset else 0, :record("node"))],
+    },
+    Record {
+      name: "head_wrap",
+      size: 144,
+      members: [:field("inner", @head_inset else 0, :record(@head_record()))],
     },
   ]
 
@@ -104,7 +127,12 @@ fn Build.request(self, ring: Size) -> WalkRequest {
   }
 }
 
-fn Build.aliases(self) -> List<WalkAlias> { [:owner(@owner_record())] }
+// These are all that a walk needs to follow a rebuild.
+fn Build.aliases(self, running: Build) -> List<WalkAlias> {
+  [WalkAlias.owner(running.owner_record())]
+    + links.map(link => WalkAlias.field("item", link, "{link}.inner"))
+    + heads.map(head => WalkAlias.field(@owner, head, "{head}.inner"))
+}
 
 // The owner is at the base, and the items come after it.
 fn any_items(edit rng: Rng) -> List<u64> {
@@ -114,8 +142,8 @@ fn any_items(edit rng: Rng) -> List<u64> {
 }
 
 fn Build.bytes(self, ring: Size, items: [u64]) -> List<u8> {
-  head = base + if @style.is_own_head { 0 } else { u64(@heads_at[ring]) }
-  link_at = u64(if @style.has_link { @links_at[ring] } else { 0 })
+  head = base + if @style.is_own_head { 0 } else { u64(@heads_at[ring] + (@head_inset else 0)) }
+  link_at = u64(if @style.has_link { @links_at[ring] + (@link_inset else 0) } else { 0 })
   next_at = if @style.has_link { link_at + u64(@pointer_at) } else { u64(@links_at[ring]) }
   var bytes = List.filled(owner_size + item_size * items.size, u8(0))
   var end = head + if @style.is_queue or @style.has_link { u64(@pointer_at) } else { next_at }
@@ -142,8 +170,8 @@ fn expect_items(bound: BoundWalk, bytes: [u8], items: [u64]) {
 test "a ring of any style gives just its items, in any version" (seed: u64) {
   var rng = random.new(seed)
   style = any_style(edit rng)
-  (expected, running) = (any_build(edit rng, style), any_build(edit rng, style))
+  (expected, running) = (any_build(edit rng, style), any_rebuild(edit rng, style))
   (ring, items) = (rng.below(2), any_items(edit rng))
-  walk = Walk(expected.layout(), expected.request(ring), running.aliases())
+  walk = Walk(expected.layout(), expected.request(ring), expected.aliases(running))
   expect_items(walk.bind(running.layout()), running.bytes(ring, items), items)
 }
