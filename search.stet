@@ -224,8 +224,19 @@ fn choose(matches: [Location], saw_wrong_kind: Bool) -> Outcome {
   :ambiguous(first, other)
 }
 
-// What one of a walk's paths should lead to.
-pub type Goal = pointer | record
+// What one of a walk's paths should lead to: a pointer, a record of one name, or else any record.
+pub type Goal = pointer | record(Text?)
+
+// Records of other names only count if there's none of the one that's wanted.
+pub fn Candidates.goal_given(self, wanted: Goal) -> Goal {
+  claim every spots: Spots {
+    if @stands_for(spots) { result == spots.goal_given(wanted) }
+  }
+
+  :record(some(name)) = wanted else return wanted
+  prove if @places.get(:record(name)) is some(places) { @has(places[0].spot()) }
+  if @places.has(:record(name)) { wanted } else { :record(none) }
+}
 
 // With a site come the names of the records that are there, or are pointed to from there. A union
 // can have several, and an opaque pointer has none.
@@ -250,7 +261,7 @@ pub fn Candidates.walk_outcome(self, goal: Goal) -> WalkOutcome {
   places = @all_places()
   matches = places.filter(place => match goal {
     :pointer => place.type is (:pointer(_) | :opaque_pointer)
-    :record => place.type is :record(_)
+    :record(wanted) => place.type is :record(name) and (wanted is none or wanted == name)
   })
 
   prove every place in matches { @has(place.spot()) and place.spot().meets(goal) }

@@ -84,7 +84,15 @@ pub spec fn Spot.is_at(self, layout: Layout, location: Location) -> Bool {
 }
 
 pub spec fn Spot.meets(self, goal: Goal) -> Bool {
-  (goal, @type) is ((:pointer, :pointer(_) | :opaque_pointer) | (:record, :record(_)))
+  match (goal, @type) {
+    (:pointer, :pointer(_) | :opaque_pointer) | (:record(none), :record(_)) => true
+    (:record(some(wanted)), :record(name)) => name == wanted
+    else => false
+  }
+}
+
+pub spec fn Spots.goal_given(self, wanted: Goal) -> Goal {
+  if wanted is :record(_) and @never_meet(wanted) { :record(none) } else { wanted }
 }
 
 pub spec fn Spot.is_on(self, site: Site) -> Bool {
@@ -113,14 +121,15 @@ pub spec fn Spots.never_meet(self, goal: Goal) -> Bool {
   }
 }
 
-// Whether some spot is a record of this name, or a pointer to one if that's the goal.
+// Whether some spot that meets the goal is a record of this name, or a pointer to one.
 pub spec fn Spots.name(self, goal: Goal, record: Text) -> Bool {
   any each in @all { each is some(spot) and names(spot.type, goal, record) }
 }
 
 pub spec fn names(type: Type, goal: Goal, record: Text) -> Bool {
   match (goal, type) {
-    (:pointer, :pointer(name)) | (:record, :record(name)) => name == record
+    (:pointer, :pointer(name)) | (:record(none), :record(name)) => name == record
+    (:record(some(wanted)), :record(name)) => name == record and name == wanted
     else => false
   }
 }

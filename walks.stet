@@ -1,7 +1,5 @@
 // Checks a walk against the types that it was written for, and binds it to another version's.
 
-part proofs/walks
-
 import ./chains { BoundWalk, Links }
 import ./layouts { Layout }
 import ./paths { Step }
@@ -172,7 +170,7 @@ fn expected_route(
 ) -> (Route, Landing) fails BadProbe | BadWalk {
   (path, steps) = if written is some(text) { (text, steps_of(role, text)) } else { ("", []) }
   _ = only_type(expected, root, steps, path)
-  goal: Goal = if role is (:first | :next) { :pointer } else { :record }
+  goal: Goal = if role is (:first | :next) { :pointer } else { :record(none) }
   :found(site, records) = Candidates.at_root(root).after(expected, steps).walk_outcome(goal)
     else fail BadWalk.wrong_kind(role, path)
   (Route(expected, root, path, steps, rewrites), Landing { path, site, records })
@@ -203,16 +201,21 @@ pub fn Walk.bind(self, running: Layout) -> BoundWalk fails WalkRefusal {
   // A missing path doesn't end the search, since a later one may still be refused.
   first = @locate(@first, :pointer, running, owner)
   next = @locate(@next, :pointer, running, item)
-  link = @locate(@link, :record, running, item)
+  pointed_to = common_record(first, next)
+  prove every record: Text {
+    (pointed_to == record) == @points_to(Version { running, owner, item }, record)
+  }
+
+  link = @locate(@link, :record(pointed_to), running, item)
   head: Landing? = if @head is some(route) {
-    @locate(route, :record, running, owner) else return BoundWalk(none)
+    wanted = pointed_to.map(record => @head_record.name_given(record, owner))
+    @locate(route, :record(wanted), running, owner) else return BoundWalk(none)
   } else {
     none
   }
 
   (some(first_at), some(next_at), some(link_at)) = (first, next, link) else return BoundWalk(none)
   landings = Landings { first: first_at, next: next_at, link: link_at, head }
-  proof misfit_is_disagreement(self, Version { running, owner, item }, landings)
   if landings.first_misfit(@head_record, owner) is some((_, path)) { fail :wrong_kind(path) }
   BoundWalk(Links {
     pointer_width: running.pointer_width,
@@ -226,37 +229,35 @@ pub fn Walk.bind(self, running: Layout) -> BoundWalk fails WalkRefusal {
 // The running types, and their names for the owner and the item.
 data Version { running: Layout, owner: Text, item: Text }
 
-// Each path leads to just one place, which the links have, and the paths' types agree.
+// First and next each lead to just one place, and point to one record. Link leads to just one of
+// that record, and head to just one of the record that it has to be. The links have those places.
 spec fn Walk.has_links(self, version: Version, links: Links) -> Bool {
   Version { running, owner, item } = version
   links.pointer_width == running.pointer_width
     and @first.ends(running, owner).settle_on(:pointer, links.first)
     and @next.ends(running, item).settle_on(:pointer, links.next)
-    and (any site: Site {
-      @link.ends(running, item).settle_on(:record, site)
-        and site.pointers.is_empty()
-        and site.bit_offset / 8 == links.link_offset
-    })
-    and (match (@head, links.head) {
-      (some(route), some(site)) => route.ends(running, owner).settle_on(:record, site)
-      (route, site) => route is none and site is none
-    })
-    and @types_agree(version)
+    and any record: Text {
+      @points_to(version, record)
+        and (any site: Site {
+          @link.ends(running, item).settle_on(:record(record), site)
+            and site.pointers.is_empty()
+            and site.bit_offset / 8 == links.link_offset
+        })
+        and match (@head, links.head) {
+          (some(route), some(site)) => route.ends(running, owner)
+            .settle_on(:record(@head_record.name_given(record, owner)), site)
+          (route, site) => route is none and site is none
+        }
+    }
 }
 
-// First and next point to the link's record, and head is the record that it has to be.
-spec fn Walk.types_agree(self, version: Version) -> Bool {
-  opaque
-
+// First and next are found, and point to this record and no other.
+spec fn Walk.points_to(self, version: Version, record: Text) -> Bool {
   Version { running, owner, item } = version
-  any record: Text {
-    @link.ends(running, item).name(:record, record)
-      and point_only_to(@first.ends(running, owner), record)
-      and point_only_to(@next.ends(running, item), record)
-      and if @head is some(head) {
-        head.ends(running, owner).name(:record, @head_record.name_given(record, owner))
-      }
-  }
+  is_found(@first, :pointer, running, owner)
+    and is_found(@next, :pointer, running, item)
+    and point_only_to(@first.ends(running, owner), record)
+    and point_only_to(@next.ends(running, item), record)
 }
 
 spec fn point_only_to(spots: Spots, record: Text) -> Bool {
@@ -265,18 +266,30 @@ spec fn point_only_to(spots: Spots, record: Text) -> Bool {
   }
 }
 
-// It's optional, one of its paths is missing, and each of the others is missing or is found.
+// It's optional, one of its paths is missing, and each of the others is missing or is found. It's
+// enough for a link or a head to be found among the records of the right name.
 spec fn Walk.may_be_absent(self, version: Version) -> Bool {
   Version { running, owner, item } = version
   @is_optional
     and (is_missing(@first, :pointer, running, owner)
       or is_missing(@next, :pointer, running, item)
-      or is_missing(@link, :record, running, item)
-      or (@head is some(head) and is_missing(head, :record, running, owner)))
+      or is_missing(@link, :record(none), running, item)
+      or (@head is some(head) and is_missing(head, :record(none), running, owner)))
     and not is_refused(@first, :pointer, running, owner)
     and not is_refused(@next, :pointer, running, item)
-    and not is_refused(@link, :record, running, item)
-    and not (@head is some(head) and is_refused(head, :record, running, owner))
+    and (not is_refused(@link, :record(none), running, item) or any record: Text {
+      @points_to(version, record) and is_found(@link, :record(record), running, item)
+    })
+    and if @head is some(head) and is_refused(head, :record(none), running, owner) {
+      any record: Text {
+        @points_to(version, record)
+          and is_found(head, :record(@head_record.name_given(record, owner)), running, owner)
+      }
+    }
+}
+
+spec fn is_found(route: Route, goal: Goal, running: Layout, root: Text) -> Bool {
+  any site: Site { route.ends(running, root).settle_on(goal, site) }
 }
 
 spec fn is_missing(route: Route, goal: Goal, running: Layout, root: Text) -> Bool {
@@ -285,8 +298,7 @@ spec fn is_missing(route: Route, goal: Goal, running: Layout, root: Text) -> Boo
 }
 
 spec fn is_refused(route: Route, goal: Goal, running: Layout, root: Text) -> Bool {
-  not is_missing(route, goal, running, root)
-    and every site: Site { not route.ends(running, root).settle_on(goal, site) }
+  not is_missing(route, goal, running, root) and not is_found(route, goal, running, root)
 }
 
 spec fn Landing.is_for(self, goal: Goal, spots: Spots) -> Bool {
@@ -298,9 +310,10 @@ spec fn Landing.is_for(self, goal: Goal, spots: Spots) -> Bool {
 }
 
 // Returns none if the path is missing, and the walk is optional.
-fn Walk.locate(self, route: Route, goal: Goal, running: Layout, root: Str) -> Landing?
+fn Walk.locate(self, route: Route, wanted: Goal, running: Layout, root: Str) -> Landing?
     fails WalkRefusal {
   spec spots = route.ends(running, root)
+  spec goal = spots.goal_given(wanted)
   claim fails
     == (is_refused(route, goal, running, root)
       or (is_missing(route, goal, running, root) and not @is_optional))
@@ -312,13 +325,20 @@ fn Walk.locate(self, route: Route, goal: Goal, running: Layout, root: Str) -> La
   }
 
   candidates = route.search(running, root)
-  match candidates.walk_outcome(goal) {
+  match candidates.walk_outcome(candidates.goal_given(wanted)) {
     :ambiguous(one, other) => fail :ambiguous(route.path, one, other)
     _ if candidates.is_incomplete => fail :wrong_kind(route.path)
     :found(site, records) => Landing { path: route.path, site, records }
     :wrong_kind if not route.aliases_allow_kinds(running, root) => fail :wrong_kind(route.path)
     :wrong_kind | :missing => if @is_optional { none } else { fail :missing(route.path) }
   }
+}
+
+// The one record that both pointers point to, if they were found.
+fn common_record(first: Landing?, next: Landing?) -> Text? {
+  (some(first_at), some(next_at)) = (first, next) else return none
+  record = try first_at.records.first()
+  if first_at.is_only(record) and next_at.is_only(record) { record } else { none }
 }
 
 // The first path whose type doesn't agree with the link's. A pointer that could be to either of two

@@ -248,16 +248,31 @@ test "a missing path doesn't hide a later one's refusal from an optional walk" {
   expect Walk(expected_kernel(), optional_ring).bind(changed) fails :wrong_kind("sibling.next")
 }
 
-test "a link is ambiguous if it's in two places, even if next is only in one" {
+test "a link of another record is ignored, wherever it is" {
   empty = Record { name: "empty", size: 0, members: [] }
-  twin_at = each(0, 16)
-  running = running_with([:field("sibling", twin_at, :record("empty")), sibling, children], [empty])
-  walk = Walk(expected_kernel(), ring)
-  if twin_at == 16 {
-    expect walked(walk.bind(running)) == (all_three, :complete)
-  } else {
-    expect walk.bind(running) fails :ambiguous("sibling", _, _)
-  }
+  running =
+    running_with([:field("sibling", each(0, 16), :record("empty")), sibling, children], [empty])
+  expect walked(Walk(expected_kernel(), ring).bind(running)) == (all_three, :complete)
+}
+
+test "a link is ambiguous if it's in two places, even if next is only in one" {
+  bare = Type.record("bare")
+  running = running_with(
+    [
+      :field("sibling", 0, :record("empty")),
+      :field("sibling", 8, bare),
+      :field("sibling", 16, bare),
+      :field("children", 24, bare),
+      :field("after", 32, :pointer("bare")),
+    ],
+    [Record { name: "empty", size: 0, members: [] }, Record { name: "bare", size: 8, members: [] }],
+  )
+
+  walk = Walk(expected_kernel(), ring, [
+    :field("task", "children.next", "after"),
+    :field("task", "sibling.next", "after"),
+  ])
+  expect refusal(walk, running) == "sibling is ambiguous: it could be byte 8, or byte 16"
 }
 
 fn thread_walk(is_optional: Bool = false, aliases: [WalkAlias] = []) -> Walk {

@@ -21,6 +21,7 @@ pub fn judge(
   renames: [Rename],
 ) -> Judgment {
   var found = List.filled(4, List<Spot>()), is_absent = false
+  head = other_head(plan, expected, owner else "")
   for role, maybe in plan.paths {
     path = maybe else continue
     (old_root, new_root) = if role is (0 | 3) { (plan.owner, owner) } else { (plan.item, item) }
@@ -30,6 +31,13 @@ pub fn judge(
       found[role] = model.matches(before, after, path, renames)
       follows_opaque = model.follows_opaque(before, after, path, renames)
       if found[role].is_empty() { verdict = model.judge(before, after, path, renames) }
+    }
+
+    if role >= 2 and pointed_at(found[0]) is [record] and pointed_at(found[1]) == [record] {
+      right = if role == 3 { head else record } else { record }
+      if found[role].any(spot => spot.type == right) {
+        found[role].retain(spot => spot.type == right)
+      }
     }
 
     if Set.of(found[role].map(spot => spot.offsets)).size > 1 {
@@ -44,7 +52,7 @@ pub fn judge(
   }
 
   if is_absent { return :absent }
-  if misfit(found, item else "", other_head(plan, expected, owner else "")) is some(role) {
+  if misfit(found, item else "", head) is some(role) {
     return :refused(:wrong_kind, written(plan.paths[role] else []))
   }
 
