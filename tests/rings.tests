@@ -187,3 +187,45 @@ test "a link's record only settles it once first and next are found, and point t
   running = task_types([:field("eldest", 0, :pointer("list_head")), wrapped_sibling])
   expect walked(walk, running, 0x1000, []) == ([], :absent)
 }
+
+fn mistake(expected: Layout, request: WalkRequest) -> Text {
+  _ = Walk(expected, request) catch e { return "{e}" }
+  "accepted"
+}
+
+test "a link or a head of another list is a mistake, even if its name starts the same" {
+  types = task_types([children, sibling, :field("sib", 40, list_head)])
+  link = each<Text>("children", "sib")
+  expect mistake(types, WalkRequest { ..family, link })
+    == "{link} can't be the walk's link, since next's path doesn't begin with it"
+  expect mistake(types, WalkRequest { ..family, head: "sibling" })
+    == "sibling can't be the walk's head, since first's path doesn't begin with it"
+}
+
+test "an alias doesn't make two lists one" {
+  aliases: List<WalkAlias> = [
+    :field("task", "sibling", "children"),
+    :field("task", "children", "sibling"),
+  ]
+  expect Walk(
+    task_types([children, sibling]),
+    WalkRequest { ..family, link: "children" },
+    aliases,
+  ) fails _
+}
+
+test "lists in an array are told apart by the values of their indexes" {
+  types = task_types([:field("lists", 8, :array(list_head, 2))])
+  request = WalkRequest {
+    ..family,
+    first: "lists[0].next",
+    next: "lists[1].next",
+    link: "lists[01]",
+    head: "lists[0]",
+  }
+
+  pointers: List<(Int, u64)> = [(0x1008, 0x1058), (0x1058, 0x1098), (0x1098, 0x1008)]
+  expect walked(Walk(types, request), types, 0x1000, pointers) == (both, :complete)
+  expect mistake(types, WalkRequest { ..request, link: "lists[0]" })
+    == "lists[0] can't be the walk's link, since next's path doesn't begin with it"
+}
