@@ -175,3 +175,21 @@ test "a ring of any style gives just its items, in any version" (seed: u64) {
   walk = Walk(expected.layout(), expected.request(ring), expected.aliases(running))
   expect_items(walk.bind(running.layout()), running.bytes(ring, items), items)
 }
+
+test "a walk with any link and head is a mistake, or else gives just its ring's items" (seed: u64) {
+  var rng = random.new(seed)
+  build = any_build(edit rng, any_style(edit rng))
+  (ring, items) = (rng.below(2), any_items(edit rng))
+  right = build.request(ring)
+  for link in links.map(path => some(path)) + [none] {
+    for head in heads + [""] {
+      request = WalkRequest { ..right, link, head }
+      walk = Walk(build.layout(), request) catch _ {
+        expect request != right
+        continue
+      }
+
+      expect_items(walk.bind(build.layout()), build.bytes(ring, items), items)
+    }
+  }
+}
