@@ -46,6 +46,7 @@ None.
 - A refusal is for the first of these that fails: the owner, the item, first, next, link and head. An optional walk with a missing path is absent, unless another path is refused.
 - Once all the paths are found, their types must agree. First and next point to the link's record, or the item's if there's no link. Link isn't behind a pointer, and head is the record that the next rule asks for. The first path that breaks this is refused as of another kind or, in the expected types, is a mistake in the walk.
 - A head that's the pointers' record in the expected types has to be in the running ones. Any other has to keep its record's name, or have one of the owner's if it's the owner. It's a mistake in the walk unless first's path is that head's and one more field name. The owner's path is empty.
+- It's a mistake in the walk unless next's path begins with the link's, and first's with the head's, where those are given. The paths are compared as written, by whole names and the values of indexes, and aliases play no part. A mistake in the types is reported first.
 - Once first and next are found and point to one record, a link's or a head's running candidates of the wrong record are ignored, if it has any of the right one. Two of the right one in different places are still ambiguous.
 - If a path has several types in one place, as in a union, the candidates count as one, as they do for a probe. It's enough that one of a link's or a head's is the right record. But if first or next could point to two different records, there's no telling which was stored, so it's refused as of another kind. An opaque pointer beside a typed one is ignored where first or next ends. In the expected types, a link or a head that's two different records has two meanings, and is a mistake.
 - A stored 0 is null, so a ring whose head is at address 0 ends with "null".

@@ -25,7 +25,10 @@ pub type WalkAlias = owner(Text) | item(Text) | field(Text, Text, Text)
 pub type Role = first | next | link | head
 
 // A mistake in the walk itself, whichever version is running.
-pub type BadWalk = bad_path(BadProbe) | wrong_kind(Role, Text)
+pub type BadWalk =
+  | bad_path(BadProbe)
+  | wrong_kind(Role, Text)
+  | other_list(Role, Text)  // Next doesn't go through this link, or first through this head.
 
 table need(role: Role) -> Str {
   :first or :next => "a pointer to the link's record, or to the item if there's no link"
@@ -39,6 +42,10 @@ BadWalk is Shown {
       :bad_path(mistake) => "{mistake}"
       :wrong_kind(role, path) =>
         "{subject(path)} can't be the walk's {role.name}, which is {need(role)}"
+      :other_list(role, path) => {
+        pointer = if role is :link { "next" } else { "first" }
+        "{path} can't be the walk's {role.name}, since {pointer}'s path doesn't begin with it"
+      }
     }
   }
 }
@@ -107,18 +114,12 @@ pub fn Walk.new(expected: Layout, request: WalkRequest, aliases: [WalkAlias] = [
   claim terminates
   claim if succeeds { result.is_for(request) }
 
-  (walk, landings) = find_expected(expected, request, aliases) catch BadProbe(mistake) {
+  checked_walk(expected, request, aliases) catch BadProbe(mistake) {
     fail BadWalk.bad_path(mistake)
   }
-
-  if landings.first_misfit(walk.head_record, request.owner) is some((role, path)) {
-    fail :wrong_kind(role, path)
-  }
-
-  walk
 }
 
-fn find_expected(expected: Layout, request: WalkRequest, aliases: [WalkAlias]) -> (Walk, Landings)
+fn checked_walk(expected: Layout, request: WalkRequest, aliases: [WalkAlias]) -> Walk
     fails BadProbe | BadWalk {
   var owner = RootNames(expected, request.owner), item = RootNames(expected, request.item)
   var rewrites = List<Rewrite>()
@@ -143,12 +144,25 @@ fn find_expected(expected: Layout, request: WalkRequest, aliases: [WalkAlias]) -
     // A head of another type can only be told by its having first as a field.
     if head_at.records is [record]
         and not first_at.is_only(record)
-        and is_field_of(steps_of(:first, request.first), steps_of(:head, path)) {
+        and is_field_of(parse(request.first), steps_of(:head, path)) {
       walk.head_record = if path.is_empty() { :owner } else { :named(record) }
     }
   }
 
-  (walk, landings)
+  if landings.first_misfit(walk.head_record, request.owner) is some((role, path)) {
+    fail BadWalk.wrong_kind(role, path)
+  }
+
+  // Two lists can have the same types, so only the paths can tell them apart.
+  if request.link is some(path) and not parse(request.next).starts_with(parse(path)) {
+    fail BadWalk.other_list(:link, path)
+  }
+
+  if request.head is some(path) and not parse(request.first).starts_with(steps_of(:head, path)) {
+    fail BadWalk.other_list(:head, path)
+  }
+
+  walk
 }
 
 // Only a head's path may be empty.

@@ -211,7 +211,7 @@ test "an alias doesn't make two lists one" {
     task_types([children, sibling]),
     WalkRequest { ..family, link: "children" },
     aliases,
-  ) fails _
+  ) fails :other_list(:link, "children")
 }
 
 test "lists in an array are told apart by the values of their indexes" {

@@ -11,6 +11,11 @@ pub data Plan { owner: Text, item: Text, paths: List<List<Move>?>, is_optional: 
 // The offsets of each of a plan's paths, as in a Spot.
 pub type Judgment = bound(List<List<Int>?>) | absent | refused(Verdict, Text)
 
+pub fn mixes_lists(plan: Plan) -> Bool {
+  [some(first), some(next), link, head] = plan.paths else panic("first and next are needed")
+  not next.starts_with(link else []) or not first.starts_with(head else [])
+}
+
 // `owner` and `item` are the running version's names for those records, if it has them.
 pub fn judge(
   plan: Plan,

@@ -73,7 +73,7 @@ fn path_of(text: Str) -> List<Move> {
     .map(name => if name == ">" { Move.arrow } else { :name(name) })
 }
 
-// The types of each of these agree in the expected version.
+// The types of each of these agree in the expected version, but some mix two lists.
 fn any_plan(edit rng: Rng) -> Plan {
   owner = pick<Text>(edit rng, ["group", "task"])
   (in_owner, in_item) =
@@ -112,6 +112,7 @@ const known_renames: List<(Text, Text, Text)> = [
   ("task", "peer", "extra->peer"),
   ("task", "peer", "peer->next"),
   ("task", "peer.next", "peer->next"),
+  ("task", "peer.next", "extra->peer.next"),
   ("task", "next", "peer.next"),
   ("group", "kids", "kids2"),
   ("group", "kids", "extra->kids"),
@@ -165,7 +166,7 @@ fn judgment_of(refusal: WalkRefusal) -> Judgment {
   }
 }
 
-// Returns the refusal, or the ending of each walk.
+// Returns the mistake or the refusal, or the ending of each walk.
 fn compare_once(edit rng: Rng) -> List<Text> {
   (expected, running, plan) = (expected_program(), any_running(edit rng), any_plan(edit rng))
   chosen = known_renames.filter(_ => rng.chance(0.15))
@@ -182,6 +183,11 @@ fn compare_once(edit rng: Rng) -> List<Text> {
   item_alias: Text = if rng.chance(0.1) { "none" } else { "lwp" }
   aliases = chosen.map(((record, from, to)) => WalkAlias.field(record, from, to))
     + [:owner(owner_alias), :item(item_alias)]
+
+  if walk_model.mixes_lists(plan) {
+    expect Walk(Layout(expected.records), request_of(plan), aliases) fails :other_list(_, _)
+    return ["other_list"]
+  }
 
   owner: Text? = model.possible_roots(running, [plan.owner, owner_alias]).first()
   item: Text? = model.possible_roots(running, [plan.item, item_alias]).first()
@@ -226,7 +232,7 @@ fn compare_once(edit rng: Rng) -> List<Text> {
 
 test "binding and walking agree with the model" (seed: u64) {
   var rng = random.new(seed)
-  for _ in 0..10 { _ = compare_once(edit rng) }
+  for _ in 0..13 { _ = compare_once(edit rng) }
 }
 
 test "the random walks reach each refusal of a path, each ending and the head of a ring" {
@@ -235,7 +241,7 @@ test "the random walks reach each refusal of a path, each ending and the head of
     for outcome in compare_once(edit rng) { counts.increment(outcome) }
   }
 
-  refusals = ["missing", "wrong_kind", "ambiguous"]
+  refusals = ["other_list", "missing", "wrong_kind", "ambiguous"]
   endings = ["absent", "complete", "ring", "null", "unreadable", "looped", "limited"]
   expect counts.size == refusals.size + endings.size
   for name in refusals[..] + endings { expect counts[name] >= 30 }
