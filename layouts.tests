@@ -83,6 +83,27 @@ test "two records can't share a name" {
   expect complaint([record, record]) == "record task is described twice"
 }
 
+test "a record can't hold itself, but it can point to itself" {
+  pid = Member.field("pid", 0, :signed(32))
+  task = Record { name: "task", size: 8, members: [pid, :field("self", 0, :record("task"))] }
+  expect complaint([task]) == "record task holds itself"
+  expect complaint([Record { ..task, members: [pid, :field("self", 0, :pointer("task"))] }])
+    == "accepted"
+}
+
+fn a_and_b(length: Size) -> List<Record> {
+  [
+    Record { name: "task", size: 8, members: [:field("pid", 0, :signed(32))] },
+    Record { name: "a", size: 8, members: [:anonymous(0, [:field("b", 0, :record("b"))])] },
+    Record { name: "b", size: 8, members: [:field("a", 0, :array(:record("a"), length))] },
+  ]
+}
+
+test "a record can't hold itself through others, but an empty array holds nothing" {
+  expect complaint(a_and_b(1)) is ("record a holds itself" | "record b holds itself")
+  expect complaint(a_and_b(0)) == "accepted"
+}
+
 // The plain way to check a description, with a Map of the fields in each record.
 fn plain_fields(records: [Record]) -> Map<Text, Map<Text, List<Field>>> {
   var sizes = Map<Text, Size>()
