@@ -174,7 +174,27 @@ fn plain_bit_size(sizes: Map<Text, Size>, type: Type) -> Int {
   }
 }
 
-// Both versions find the same first flaw, or else the same fields in the same order.
+// Everything that a record holds, at any depth.
+fn plain_contents(fields: Map<Text, Map<Text, List<Field>>>, record: Text) -> Set<Type> {
+  var contents = Set<Type>(), pending: List<Type> = [:record(record)]
+  while pending.pop() is some(type) {
+    parts: List<Type> = match type {
+      :record(name) => fields[name].values().join([]).map(field => field.type)
+      :array(element, count) if count > 0 => [element]
+      else => []
+    }
+
+    for part in parts {
+      if not contents.has(part) { pending.push(part) }
+      contents.add(part)
+    }
+  }
+
+  contents
+}
+
+// Both versions find the same first flaw, or a record that holds itself, or else the same fields in
+// the same order.
 fn expect_plain_answers(records: [Record]) {
   plain = plain_fields(records) catch problem {
     _ = Layout.new(records) catch actual {
@@ -183,6 +203,12 @@ fn expect_plain_answers(records: [Record]) {
     }
 
     panic("it should have been refused")
+  }
+
+  endless = plain.keys().filter(name => plain_contents(plain, name).has(:record(name)))
+  if not endless.is_empty() {
+    expect endless.map(name => "record {name} holds itself").has(complaint(records))
+    return
   }
 
   layout = Layout.new(records)
@@ -241,4 +267,38 @@ test "descriptions that fill several shelves give the plain version's answers" (
     members = List.filled_by(size, _ => any_member(edit rng, count, flaw_chance))
     Record { name: "r{n}", size: 1 << 56, members }
   }))
+}
+
+// It has a record of any size, or a pointer to one, in up to three arrays or anonymous records.
+fn any_holder(edit rng: Rng, record_count: Int) -> Member {
+  name = "r{rng.below(record_count)}"
+  var type: Type = if rng.chance(0.2) { :pointer(name) } else { :record(name) }
+  for _ in 0..rng.below(3) { type = :array(type, [0, 1, 1, 1, 2][rng.below(5)]) }
+  field = Member.field("a", 0, type)
+  if rng.chance(0.3) { :anonymous(0, [field]) } else { field }
+}
+
+test "just the descriptions in which a record holds itself are refused for that" (seed: u64) {
+  var rng = random.new(seed)
+  for _ in 0..10 {
+    count = 1 + rng.below(6)
+    sizes = Map.of_pairs(List.filled_by(count, n => ("r{n}", Size([0, 8, 8, 8, 16][rng.below(5)]))))
+    var records = sizes.map((name, size) => {
+      var members = List.filled_by(rng.below(4), _ => any_holder(edit rng, count))
+      members.retain(member => {
+        _ = plain_index(sizes, Record { name, size, members: [member] }) catch _ { return false }
+        true
+      })
+
+      Record { name, size, members }
+    })
+
+    // Sometimes they're on two shelves.
+    if rng.chance(0.05) {
+      records.append(List.filled_by(shelf_size, n => Record { name: "s{n}", size: 0, members: [] }))
+    }
+
+    rng.shuffle(edit records)
+    expect_plain_answers(records)
+  }
 }
