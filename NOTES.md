@@ -38,6 +38,7 @@ None.
 - A 64-bit float fits in 32 bits only if nothing is rounded. Infinities and NaNs fit. A NaN's payload is never kept, at either width.
 - A stored pointer of 0 is null, but the caller may read a root record at address 0.
 - A field is readable if its own bytes are in the memory, even if the rest of its record isn't. Addresses never wrap around.
+- A description is refused if a record holds itself, directly or through other records, anonymous records or arrays, even if its size is 0. The flaw names a record that does, and any other flaw is reported first. A pointer, or an array of length 0, holds nothing.
 - Anonymous records can be nested to any depth. An array can have up to 256 dimensions, and a description with more is refused.
 
 ### Walks

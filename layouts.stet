@@ -40,6 +40,7 @@ pub type Flaw =
   | bit_field_not_integer
   | partial_byte_element
   | too_many_dimensions
+  | holds_itself
 
 // The field is none if the flaw is in the record itself, or in an anonymous member.
 pub data BadLayout { record: Text, field: Text?, flaw: Flaw }
@@ -54,6 +55,7 @@ BadLayout is Shown {
       :bit_field_not_integer => "{subject} is a bit field, but not an integer"
       :partial_byte_element => "{subject} is an array whose elements aren't whole bytes"
       :too_many_dimensions => "{subject} is an array of more than {max_dimensions} dimensions"
+      :holds_itself => "{subject} holds itself"
     }
   }
 }
@@ -61,8 +63,8 @@ BadLayout is Shown {
 // A field that can be named from a record, with its offset from the start of that record.
 pub data Field { bit_offset: Int, type: Type }
 
-// A description that has been checked, so each field lies inside its record. The record at
-// position n in `sizes` has its fields on shelf n / shelf_size.
+// A description that has been checked, so each field lies inside its record, and no record holds
+// itself. The record at position n in `sizes` has its fields on shelf n / shelf_size.
 pub type Layout {
   pub readonly pointer_width: PointerWidth,
   sizes: Map<Text, Size>,
@@ -82,8 +84,52 @@ pub fn Layout.new(records: [Record], pointer_width: PointerWidth = 64) -> Layout
   }
 
   // If several shelves have a flaw, this fails with the first.
-  layout.shelves = parallel.map(records.chunks(shelf_size).list(), chunk => layout.shelve(chunk))
+  shelved = parallel.map(records.chunks(shelf_size).list(), chunk => layout.shelve(chunk))
+  var holds = Map<Text, List<Text>>()
+  for (shelf, fillings) in take shelved {
+    layout.shelves.push(shelf)
+    for filling in fillings { holds.get_or_insert(filling.record, []).push(filling.held) }
+  }
+
+  if find_self_holder(holds) is some(record) {
+    fail BadLayout { record, field: none, flaw: :holds_itself }
+  }
+
   layout
+}
+
+// A record, and the one that it holds in a field that fills it. No record holds a larger one, so
+// only these few fields can lead from a record back to itself.
+data Filling { record: Text, held: Text }
+
+// A pointer, or an array of length 0, holds nothing.
+fn held_record(type: Type) -> Text? {
+  var inner = type
+  while inner is :array(element, count) and count > 0 { inner = element }
+  if inner is :record(name) { name } else { none }
+}
+
+type Move = enter(Text) | leave(Text)
+
+// Searches depth first, without recursion, since records can be nested to any depth.
+fn find_self_holder(take unseen: Map<Text, List<Text>>) -> Text? {
+  var pending = unseen.map((record, _) => Move.enter(record)), entered = Set<Text>()
+  while pending.pop() is some(move) {
+    decreases (unseen.size, pending.size)
+
+    match move {
+      :enter(record) => {
+        if entered.has(record) { return record }
+        held = unseen.swap_remove(record) else continue
+        entered.add(record)
+        pending.push(:leave(record))
+        for inner in held { pending.push(:enter(inner)) }
+      }
+      :leave(record) => _ = entered.swap_remove(record)
+    }
+  }
+
+  none
 }
 
 internal fn Layout.has_record(self, name: Str) -> Bool { @sizes.has(name) }
@@ -102,12 +148,12 @@ internal fn Layout.bit_size(self, type: Type) -> Int {
 
 // Checks each field, and lifts those of anonymous records, at any depth, into the record that
 // encloses them.
-fn Layout.shelve(self, records: [Record]) -> Shelf {
+fn Layout.shelve(self, records: [Record]) -> (Shelf, List<Filling>) {
   claim terminates
 
   room = records.sum(record => usual_member_size * i128(record.members.size))
   var shelf = Shelf.new(Size.of(room) else 0)  // A shelf grows if it has to.
-  var pending = List<(Size, [Member])>()
+  var pending = List<(Size, [Member])>(), fillings = List<Filling>()
   for record in records {
     pending.push((0, record.members[..]))
     while pending.pop() is some((start, members)) {
@@ -119,13 +165,13 @@ fn Layout.shelve(self, records: [Record]) -> Shelf {
 
         match member {
           :field(name, offset, type) =>
-            @add_field(edit shelf, record, name, 8 * (start + offset), type)
+            @add_field(edit shelf, edit fillings, record, name, 8 * (start + offset), type)
           :bit_field(name, offset, type) => {
             if type is not (:signed(_) | :unsigned(_)) {
               fail BadLayout { record: record.name, field: name, flaw: :bit_field_not_integer }
             }
 
-            @add_field(edit shelf, record, name, 8 * start + offset, type)
+            @add_field(edit shelf, edit fillings, record, name, 8 * start + offset, type)
           }
           :anonymous(offset, inner) => {
             if start + offset > record.size {
@@ -142,7 +188,7 @@ fn Layout.shelve(self, records: [Record]) -> Shelf {
   }
 
   shelf.shrink_to_fit()
-  shelf
+  (shelf, fillings)
 }
 
 // One more than the number of anonymous records among some members, at any depth.
@@ -158,6 +204,7 @@ const usual_member_size = 24  // The bytes that a shelf sets aside for each memb
 inline fn Layout.add_field(
   self,
   edit shelf: Shelf,
+  edit fillings: List<Filling>,
   record: Record,
   name: Str,
   bit_offset: Int,
@@ -179,6 +226,9 @@ inline fn Layout.add_field(
   }
 
   shelf.add_field(name, bit_offset, type)
+  if bit_size == 8 * record.size and held_record(type) is some(held) {
+    fillings.push(Filling { record: record.name, held })
+  }
 }
 
 fn Layout.checked_bit_size(self, type: Type) -> Int {
