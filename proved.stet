@@ -142,6 +142,17 @@ pub proof fn complete_is_the_whole_list(
   }
 }
 
+// Whatever is in the memory, a ring's head is never taken for an item's link, or for an item if
+// there's no link.
+pub proof fn head_is_no_item(walk: BoundWalk, memory: Memory, owner: u64, limit: Size) {
+  spec items = walk.walk(memory, owner, limit).addresses
+  claim if walk.links is some(links)
+      and links.head is some(head)
+      and Listing { links, memory, owner }.record_with(owner, head) is :pointer(record) {
+    every item in items { item + links.link_offset != record + head.bit_offset / 8 }
+  }
+}
+
 // From start to finish, a required walk is never absent.
 pub fn list_items(
   expected: Layout,
