@@ -1,5 +1,7 @@
 // Checks a walk against the types that it was written for, and binds it to another version's.
 
+part proofs/walks
+
 import ./chains { BoundWalk, Links }
 import ./layouts { Layout }
 import ./paths { Step }
@@ -216,10 +218,7 @@ pub fn Walk.bind(self, running: Layout) -> BoundWalk fails WalkRefusal {
   first = @locate(@first, :pointer, running, owner)
   next = @locate(@next, :pointer, running, item)
   pointed_to = common_record(first, next)
-  prove every record: Text {
-    (pointed_to == record) == @points_to(Version { running, owner, item }, record)
-  }
-
+  proof common_record_is_pointed_to(self, Version { running, owner, item }, first, next)
   link = @locate(@link, :record(pointed_to), running, item)
   head: Landing? = if @head is some(route) {
     wanted = pointed_to.map(record => @head_record.name_given(record, owner))
