@@ -23,6 +23,7 @@ proof fn common_record_is_pointed_to(
     (common_record(first, next) == record) == walk.points_to(version, record)
   }
 
+  // For each of the two, the code's list of records says what its spots point to.
   if (first, next) is (some(first_at), some(next_at)) {
     prove every record: Text {
       first_at.is_only(record) == point_only_to(first_ends, record)
