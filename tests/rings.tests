@@ -1,33 +1,9 @@
 // Rings of several styles, each with its head.
-import ../probes {
-  Ending, Layout, Member, Memory, Record, Type, Walk, WalkAlias, WalkRefusal, WalkRequest,
+import ../probes { Layout, Member, Type, Walk, WalkAlias, WalkRefusal, WalkRequest }
+import ./lists {
+  batch, both, children, family, family_walk, holding, kernel, list_head, record, sibling,
+  task_types, walked,
 }
-
-const list_head = Type.record("list_head")
-
-fn record(name: Str, size: Size, members: [Member]) -> Record { Record { name, size, members } }
-
-fn kernel(records: [Record]) -> Layout {
-  pointer = Type.pointer("list_head")
-  Layout(
-    records + [record("list_head", 16, [:field("next", 0, pointer), :field("prev", 8, pointer)])]
-  )
-}
-
-// Each is an address, and the pointer that it holds.
-fn bytes_with(pointers: [(Int, u64)]) -> List<u8> {
-  var bytes = List.filled(256, u8(0))
-  for (address, pointer) in pointers { bytes.store_le64(address - 0x1000, pointer) }
-  bytes
-}
-
-fn walked(walk: Walk, running: Layout, owner: u64, pointers: [(Int, u64)]) -> (List<u64>, Ending) {
-  bytes = bytes_with(pointers)
-  found = walk.bind(running).walk(Memory { base: 0x1000, bytes }, owner, 100)
-  (found.addresses, found.ending)
-}
-
-const both: List<u64> = [0x1040, 0x1080]
 
 const modules = WalkRequest {
   owner: "list_head",
@@ -47,16 +23,15 @@ fn module_types() -> Layout {
 test "a global list is its own head" {
   types = module_types()
   walk = Walk(types, modules)
-  expect walked(walk, types, 0x1020, module_ring) == (both, :complete)
-  expect walked(walk, types, 0x1020, module_ring + [(0x1020, 0x1020)]) == ([], :complete)
-  expect walked(walk, types, 0x1020, module_ring + [(0x1088, 0)]) == (both, :null)
+  expect walked(walk.bind(types), holding(module_ring), owner: 0x1020) == (both, :complete)
+  expect walked(walk.bind(types), holding(module_ring + [(0x1020, 0x1020)]), owner: 0x1020)
+    == ([], :complete)
+  expect walked(walk.bind(types), holding(module_ring + [(0x1088, 0)]), owner: 0x1020)
+    == (both, :null)
 
-  bytes = bytes_with(module_ring)
   var walker = walk.bind(types).start(0x1020)
-  first = walker.next_batch(Memory { base: 0x1000, bytes }, 1)
-  second = walker.next_batch(Memory { base: 0x1000, bytes }, 1)
-  expect first.addresses == [0x1040] and first.ending == :limited
-  expect second.addresses == [0x1080] and second.ending == :complete
+  expect batch(edit walker, holding(module_ring), 1) == ([0x1040], :limited)
+  expect batch(edit walker, holding(module_ring), 1) == ([0x1080], :complete)
 }
 
 const entries = WalkRequest {
@@ -82,16 +57,22 @@ fn queue_types(queue: Str = "queue", q: Member = :field("q", 32, :record("queue"
 
 test "a circular queue ends at the queue, whether that's in the owner or is the owner" {
   types = queue_types()
-  expect walked(Walk(types, entries), types, 0x1000, entry_ring) == (both, :complete)
-  expect walked(Walk(types, own_entries), types, 0x1020, entry_ring) == (both, :complete)
+  expect walked(Walk(types, entries).bind(types), holding(entry_ring)) == (both, :complete)
+  expect walked(Walk(types, own_entries).bind(types), holding(entry_ring), owner: 0x1020)
+    == (both, :complete)
 }
 
 test "a ring whose head isn't named is walked through it" {
   (types, queues) = (module_types(), queue_types())
-  expect walked(Walk(types, WalkRequest { ..modules, head: none }), types, 0x1020, module_ring)
-    == (both + [0x1018], :looped)
-  expect walked(Walk(queues, WalkRequest { ..entries, head: none }), queues, 0x1000, entry_ring)
-    == (both + [0x1020], :complete)
+  expect walked(
+    Walk(types, WalkRequest { ..modules, head: none }).bind(types),
+    holding(module_ring),
+    owner: 0x1020,
+  ) == (both + [0x1018], :looped)
+  expect walked(
+    Walk(queues, WalkRequest { ..entries, head: none }).bind(queues),
+    holding(entry_ring),
+  ) == (both + [0x1020], :complete)
 }
 
 test "a head that the pointers don't point to has to have first as a field" {
@@ -114,7 +95,7 @@ test "a head that the pointers don't point to has to keep its record's name" {
 test "a head that's the owner may have any of the owner's names" {
   walk = Walk(queue_types(), own_entries, [:owner("fifo")])
   renamed = queue_types("fifo", :field("q", 32, :record("fifo")))
-  expect walked(walk, renamed, 0x1020, entry_ring) == (both, :complete)
+  expect walked(walk.bind(renamed), holding(entry_ring), owner: 0x1020) == (both, :complete)
 }
 
 test "a head that the pointers point to has to stay their record, even if it's the owner" {
@@ -130,45 +111,26 @@ test "a head that the pointers point to has to stay their record, even if it's t
     == "the owner isn't the record that the list's pointers point to"
 }
 
-const family = WalkRequest {
-  owner: "task",
-  item: "task",
-  first: "children.next",
-  next: "sibling.next",
-  link: "sibling",
-  head: "children",
-}
-
-const children = Member.field("children", 8, list_head)
-const sibling = Member.field("sibling", 24, list_head)
 const wrapped_sibling = Member.field("sibling", 24, :record("wrap"))
 const in_node = WalkAlias.field("task", "sibling", "sibling.node")
-
-fn task_types(members: [Member]) -> Layout {
-  kernel([record("task", 64, members), record("wrap", 24, [:field("node", 8, list_head)])])
-}
-
-fn family_walk(aliases: [WalkAlias], is_optional: Bool = false) -> Walk {
-  Walk(task_types([children, sibling]), WalkRequest { ..family, is_optional }, aliases)
-}
 
 test "a link can move into a record of its own name" {
   running = task_types([children, wrapped_sibling])
   pointers: List<(Int, u64)> = [(0x1008, 0x1060), (0x1060, 0x10a0), (0x10a0, 0x1008)]
-  expect walked(family_walk([in_node]), running, 0x1000, pointers) == (both, :complete)
+  expect walked(family_walk([in_node]).bind(running), holding(pointers)) == (both, :complete)
 }
 
 test "a head can move into a record of its own name" {
   walk = family_walk([:field("task", "children", "children.node")])
   running = task_types([:field("children", 8, :record("wrap")), :field("sibling", 40, list_head)])
   pointers: List<(Int, u64)> = [(0x1010, 0x1068), (0x1068, 0x10a8), (0x10a8, 0x1010)]
-  expect walked(walk, running, 0x1000, pointers) == (both, :complete)
+  expect walked(walk.bind(running), holding(pointers)) == (both, :complete)
 }
 
 test "a queue can move into a record of its own name" {
   walk = Walk(queue_types(), entries, [:field("device", "q", "q.inner")])
   running = queue_types(q: :field("q", 24, :record("locked")))
-  expect walked(walk, running, 0x1000, entry_ring) == (both, :complete)
+  expect walked(walk.bind(running), holding(entry_ring)) == (both, :complete)
 }
 
 test "two links of the right record are still ambiguous" {
@@ -185,7 +147,7 @@ test "a link's record only settles it once first and next are found, and point t
 
   // Now only the head is missing.
   running = task_types([:field("eldest", 0, :pointer("list_head")), wrapped_sibling])
-  expect walked(walk, running, 0x1000, []) == ([], :absent)
+  expect walked(walk.bind(running), holding([])) == ([], :absent)
 }
 
 fn mistake(expected: Layout, request: WalkRequest) -> Text {
@@ -225,7 +187,7 @@ test "lists in an array are told apart by the values of their indexes" {
   }
 
   pointers: List<(Int, u64)> = [(0x1008, 0x1058), (0x1058, 0x1098), (0x1098, 0x1008)]
-  expect walked(Walk(types, request), types, 0x1000, pointers) == (both, :complete)
+  expect walked(Walk(types, request).bind(types), holding(pointers)) == (both, :complete)
   expect mistake(types, WalkRequest { ..request, link: "lists[0]" })
     == "lists[0] can't be the walk's link, since next's path doesn't begin with it"
 }
