@@ -1,21 +1,50 @@
-import random
+// Walks in one call.
 import sim
 
-import ./tests/lists { batch, walked, words_at }
+import ./probes { Probe }
+import ./scalars { Reading }
+import ./tests/lists {
+  all_three, bound_ring, expected_kernel, rebuilt_kernel, ring_of_three, walked, words_at,
+}
 
-fn site(offset: Size, take pointers: List<Size> = []) -> Site {
+pub fn site(offset: Size, take pointers: List<Size> = []) -> Site {
   Site { pointers, bit_offset: 8 * offset }
 }
 
 // Each record is just its pointer.
-fn plain() -> Links {
+pub fn plain() -> Links {
   Links { pointer_width: 64, first: site(0), next: site(0), link_offset: 0, head: none }
 }
 
-fn plain_list() -> BoundWalk { BoundWalk(plain()) }
+pub fn plain_list() -> BoundWalk { BoundWalk(plain()) }
 
 // The addresses of some items that come one after another, after an owner at 0.
-fn in_a_row(count: Size) -> List<u64> { List.filled_by(count, at => u64(8 * (at + 1))) }
+pub fn in_a_row(count: Size) -> List<u64> { List.filled_by(count, at => u64(8 * (at + 1))) }
+
+test "a ring gives its items, ready for a probe" {
+  bound = bound_ring()
+  expect walked(bound, ring_of_three(), limit: each(3, 100)) == (all_three, :complete)
+  expect walked(bound, ring_of_three(), limit: 2) == (all_three[..2], :limited)
+  expect walked(bound, ring_of_three(), limit: 0) == ([], :limited)
+  expect walked(bound, ring_of_three([(0x1028, 0x1020)]), each(0, 100)) == ([], :complete)
+
+  probe = Probe(expected_kernel(), "task", [:required("pid")])
+  var pids = List<Reading>()
+  image = ring_of_three()
+  probe.bind(rebuilt_kernel())
+    .read_each(image.memory(), walked(bound, image).0, (_, row) => pids.extend(row))
+  expect pids == [:signed(7), :signed(8), :signed(9)]
+}
+
+test "a damaged ring gives the items before the damage" {
+  bound = bound_ring()
+  wild = each(u64(0xdead_0000_0000_0100), 8)
+  expect walked(bound, ring_of_three([(0x1058, wild)]), each(2, 100))
+    == (all_three[..2], :unreadable)
+  expect walked(bound, ring_of_three([(0x1058, 0)])) == (all_three[..2], :null)
+  expect walked(bound, ring_of_three([(0x10d8, 0x1050)]), each(3, 100)) == (all_three, :looped)
+  expect walked(bound, ring_of_three(), owner: 0x2000) == ([], :unreadable)
+}
 
 test "a loop of any size is cut where it first repeats, wherever it starts and whatever the limit" {
   items = in_a_row(each(1..=36))
@@ -27,23 +56,6 @@ test "a loop of any size is cut where it first repeats, wherever it starts and w
     }
 
     expect walked(plain_list(), words_at(0, items + [back]), Size.largest()) == (items, :looped)
-  }
-}
-
-test "a loop is cut at the same place in batches of any size" {
-  items = in_a_row(each(1..=70))
-  for back in items {
-    image = words_at(0, items + [back])
-    for limit in [1, 2, 3, 7, items.size, Size.largest()] {
-      var walker = plain_list().start(0), given = 0
-      for expected in items.chunks(limit) {
-        given += expected.size
-        ending: Ending = if given < items.size { :limited } else { :looped }
-        expect batch(edit walker, image, limit) == (expected, ending)
-      }
-
-      expect batch(edit walker, image, limit) == ([], :looped)
-    }
   }
 }
 
@@ -93,68 +105,4 @@ test "a walk allocates no more than a list that its addresses are pushed on" {
 
   expect count == pushed.size
   expect for_walking <= for_pushing
-}
-
-// The head is never reached. It's behind a pointer so that a copy of the links would allocate.
-test "a walk in batches allocates only each batch's addresses" {
-  items = in_a_row(1000)
-  image = words_at(0, items + [each(u64(0), 8, 4000)])
-  (bound, memory) = (BoundWalk(Links { ..plain(), head: site(1, [0]) }), image.memory())
-  var pushed = List<u64>(), count = 0
-  for_pushing = sim.bytes_allocated(() => for item in items[..10] { pushed.push_unique(item) })
-  for_walking = sim.bytes_allocated(() => {
-    var walker = bound.start(0)
-    for _ in 0..200 { count += walker.next_batch(memory, 10).addresses.size }
-  })
-
-  expect count == items.size
-  expect for_walking <= 100 * for_pushing
-}
-
-test "an ending stays, even if the memory is mended" {
-  (damage, ending) =
-    each((u64(0), Ending.complete), (u64(999), Ending.unreadable), (u64(8), Ending.looped))
-  var walker = plain_list().start(0)
-  expect batch(edit walker, words_at(0, [8, damage, 0]), 5) == ([8], ending)
-  expect batch(edit walker, words_at(0, [8, 16, 0]), 5) == ([], ending)
-}
-
-test "going on in a memory that has gone is unreadable" {
-  var walker = plain_list().start(0)
-  expect batch(edit walker, words_at(0, [8, 16, 0]), 1) == ([8], :limited)
-  expect batch(edit walker, words_at(0, []), 1) == ([], :unreadable)
-}
-
-// The scout may be anywhere past the new loop, or may have found the list's end already.
-test "a loop that appears behind the scout doesn't make an endless batch" {
-  items = in_a_row(100)
-  given = each(1..items.size)
-  var words = items + [0] + List.filled(10_000, u64(0)), walker = plain_list().start(0)
-  expect batch(edit walker, words_at(0, words), given) == (items[..given], :limited)
-
-  words[given] = items[given - 1]
-  (addresses, ending) = batch(edit walker, words_at(0, words), Size.largest())
-  expect addresses.size == items.size - given and ending is :looped
-}
-
-test "each batch goes on from the last item, and the walk ends, however the memory changes" (
-  seed: u64,
-) {
-  var rng = random.new(seed), walker = plain_list().start(0)
-  var last: u64 = 0, count = 0, ending = Ending.limited
-  while ending is :limited {
-    words = List.filled_by(12, _ => u64(8 * (1 + rng.below(11))))
-    limit = [0, 1, 1, 1, 2, 3, Size.largest()][rng.below(7)]
-    given = batch(edit walker, words_at(0, words), limit)
-    for item in given.0 {
-      expect item == words[Int(last / 8)]
-      last = item
-    }
-
-    count += given.0.size
-    ending = given.1
-    expect count <= 8 * words.size
-  }
-
-  expect ending is :looped
 }

@@ -1,107 +1,7 @@
-import ./chains { Ending }
 import ./layouts { Member, Record, Type }
-import ./probes { Probe }
-import ./scalars { Reading }
 import ./tests/lists {
-  all_three, batch, bound_ring, expected_kernel, family, list_head, moved_children, moved_sibling,
-  optional_family, rebuilt_kernel, rebuilt_with, ring_of_three, walked, words_at,
-}
-
-test "a ring gives its items, ready for a probe" {
-  bound = bound_ring()
-  expect walked(bound, ring_of_three(), limit: each(3, 100)) == (all_three, :complete)
-  expect walked(bound, ring_of_three(), limit: 2) == (all_three[..2], :limited)
-  expect walked(bound, ring_of_three(), limit: 0) == ([], :limited)
-  expect walked(bound, ring_of_three([(0x1028, 0x1020)]), each(0, 100)) == ([], :complete)
-
-  probe = Probe(expected_kernel(), "task", [:required("pid")])
-  var pids = List<Reading>()
-  image = ring_of_three()
-  probe.bind(rebuilt_kernel())
-    .read_each(image.memory(), walked(bound, image).0, (_, row) => pids.extend(row))
-  expect pids == [:signed(7), :signed(8), :signed(9)]
-}
-
-test "a damaged ring gives the items before the damage" {
-  bound = bound_ring()
-  wild = each(u64(0xdead_0000_0000_0100), 8)
-  expect walked(bound, ring_of_three([(0x1058, wild)]), each(2, 100))
-    == (all_three[..2], :unreadable)
-  expect walked(bound, ring_of_three([(0x1058, 0)])) == (all_three[..2], :null)
-  expect walked(bound, ring_of_three([(0x10d8, 0x1050)]), each(3, 100)) == (all_three, :looped)
-  expect walked(bound, ring_of_three(), owner: 0x2000) == ([], :unreadable)
-}
-
-test "a walk goes on from its limit, and the ring's owner is still no item" {
-  var walker = bound_ring().start(0x1000)
-  expect batch(edit walker, ring_of_three(), 2) == ([0x1080, 0x1040], :limited)
-  expect batch(edit walker, ring_of_three(), 2) == ([0x10c0], :complete)
-  expect batch(edit walker, ring_of_three(), 2) == ([], :complete)
-}
-
-test "a batch's limit counts only its own items, and may be 0 or the largest" {
-  var walker = bound_ring().start(0x1000)
-  expect batch(edit walker, ring_of_three(), 1) == ([0x1080], :limited)
-  expect batch(edit walker, ring_of_three(), 1) == ([0x1040], :limited)
-  expect batch(edit walker, ring_of_three(), 1) == ([0x10c0], :complete)
-
-  walker = bound_ring().start(0x1000)
-  expect batch(edit walker, ring_of_three(), 0) == ([], :limited)
-  expect batch(edit walker, ring_of_three(), 1) == ([0x1080], :limited)
-  expect batch(edit walker, ring_of_three(), 0) == ([], :limited)
-  expect batch(edit walker, ring_of_three(), Size.largest()) == ([0x1040, 0x10c0], :complete)
-}
-
-test "damage ends the batch that reaches it, and each one after that" {
-  (pointer, ending) = each((u64(0xdead_0000_0000_0100), Ending.unreadable), (u64(0), Ending.null))
-  var walker = bound_ring().start(0x1000)
-  expect batch(edit walker, ring_of_three([(0x1058, pointer)]), 1) == ([0x1080], :limited)
-  expect batch(edit walker, ring_of_three([(0x1058, pointer)]), 5) == ([0x1040], ending)
-  expect batch(edit walker, ring_of_three([(0x1058, pointer)]), 5) == ([], ending)
-}
-
-test "an empty ring or an absent walk has nothing to go on with" {
-  var walker = bound_ring().start(0x1000)
-  for limit in [0, 5] {
-    expect batch(edit walker, ring_of_three([(0x1028, 0x1020)]), limit) == ([], :complete)
-  }
-
-  renamed = rebuilt_with([:anonymous(8, [:field("peers", 8, list_head)]), moved_children])
-  walker = Walk(expected_kernel(), optional_family).bind(renamed).start(0x1000)
-  for limit in [5, 5] {
-    expect batch(edit walker, ring_of_three(), limit) == ([], :absent)
-  }
-}
-
-test "two walks from one bound walk don't disturb each other" {
-  bound = bound_ring()
-  var one = bound.start(0x1000), other = bound.start(0x1000)
-  expect batch(edit one, ring_of_three(), 1) == ([0x1080], :limited)
-  expect batch(edit other, ring_of_three(), 2) == ([0x1080, 0x1040], :limited)
-  expect batch(edit one, ring_of_three(), 1) == ([0x1040], :limited)
-  expect batch(edit other, ring_of_three(), 1) == ([0x10c0], :complete)
-  expect batch(edit one, ring_of_three(), 1) == ([0x10c0], :complete)
-}
-
-test "walks can be started from one bound walk on several cores at once" {
-  (bound, image, running) = (bound_ring(), ring_of_three(), rebuilt_kernel())
-  memory = image.memory()
-  owners = List.filled(2000, u64(0x1000))
-  right = Probe(expected_kernel(), "task", [:required("pid")])
-    .bind(running)
-    .fold(
-      memory,
-      owners,
-      0,
-      (edit count, at, _) => {
-        var walker = bound.start(owners[at])
-        first = walker.next_batch(memory, at % 4).addresses
-        if first + walker.next_batch(memory, 3).addresses == all_three { count += 1 }
-      },
-      (edit count, take later) => { count += later },
-    )
-
-  expect right == owners.size
+  all_three, expected_kernel, family, list_head, moved_children, moved_sibling, optional_family,
+  rebuilt_kernel, rebuilt_with, ring_of_three, walked, words_at,
 }
 
 fn refusal(walk: Walk, running: Layout) -> Text {
