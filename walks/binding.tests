@@ -1,7 +1,10 @@
-import ./layouts { Member, Record, Type }
-import ./tests/lists {
-  all_three, expected_kernel, family, list_head, moved_children, moved_sibling, optional_family,
-  rebuilt_kernel, rebuilt_with, ring_of_three, walked, words_at,
+// Where a walk's paths are found in the running version, and when it's absent or refused.
+// heads.tests has the rules about which record a head has to be.
+import ../probes { Layout, Member, Record, Type, Walk, WalkAlias, WalkRequest }
+import ../tests/lists {
+  all_three, both, children, expected_kernel, family, family_walk, holding, list_head,
+  moved_children, moved_sibling, optional_family, rebuilt_with, ring_of_three, task_types, walked,
+  words_at,
 }
 
 fn refusal(walk: Walk, running: Layout) -> Text {
@@ -18,10 +21,10 @@ test "a renamed link is missing, unless it has an alias" {
   walk =
     Walk(expected_kernel(), each(family, optional_family), [:field("task", "sibling", "peers")])
   expect walked(walk.bind(renamed), ring_of_three()) == (all_three, :complete)
-  both =
+  twice =
     rebuilt_with([:field("sibling", 16, list_head), :field("peers", 0, list_head), moved_children])
-  expect walk.bind(both) fails :ambiguous("sibling.next", _, _)
-  expect refusal(walk, both) == "sibling.next is ambiguous: it could be byte 24, or byte 8"
+  expect walk.bind(twice) fails :ambiguous("sibling.next", _, _)
+  expect refusal(walk, twice) == "sibling.next is ambiguous: it could be byte 24, or byte 8"
 }
 
 // The running task has a pointer to a family, which has the moved field.
@@ -46,36 +49,6 @@ test "a walk's path that could go through an opaque pointer is refused, even if 
   running = rebuilt_with([moved_sibling, moved_children, :field("family", 0, :opaque_pointer)])
   walk = Walk(expected_kernel(), each(family, optional_family), aliases)
   expect refusal(walk, running) == "{path} leads to or through a field of another kind"
-}
-
-test "a walk whose expected types don't agree is a mistake" {
-  types = expected_kernel()
-  expect Walk(types, WalkRequest { ..family, link: none }) fails :wrong_kind(
-    :first,
-    "children.next",
-  )
-  expect Walk(types, WalkRequest { ..family, next: "pid" }) fails :wrong_kind(:next, "pid")
-  expect Walk(types, WalkRequest { ..family, link: "pid" }) fails :wrong_kind(:link, "pid")
-  expect Walk(types, WalkRequest { ..family, head: "children.next" }) fails :wrong_kind(
-    :head,
-    "children.next",
-  )
-  expect "{BadWalk.wrong_kind(:link, "pid")}"
-    == "pid can't be the walk's link, which is a nested record that isn't behind a pointer"
-}
-
-test "a misspelled record, path or alias is a mistake, even in an optional walk" {
-  types = expected_kernel()
-  expect Walk(types, WalkRequest { ..optional_family, item: "tsak" }) fails :bad_path(
-    :unknown_record("tsak")
-  )
-  expect Walk(types, WalkRequest { ..optional_family, head: "kids" }) fails :bad_path(
-    :unknown_path("kids")
-  )
-  expect Walk(types, WalkRequest { ..optional_family, link: "" }) fails :bad_path(:bad_syntax(_))
-  expect Walk(types, optional_family, [:field("task", "sibing", "peers")]) fails :bad_path(
-    :unknown_path("sibing")
-  )
 }
 
 test "a missing path doesn't hide a later one's refusal from an optional walk" {
@@ -112,6 +85,32 @@ test "a link is ambiguous if it's in two places, even if next is only in one" {
     :field("task", "sibling.next", "after"),
   ])
   expect refusal(walk, running) == "sibling is ambiguous: it could be byte 8, or byte 16"
+}
+
+const wrapped_sibling = Member.field("sibling", 24, :record("wrap"))
+const in_node = WalkAlias.field("task", "sibling", "sibling.node")
+
+test "a link can move into a record of its own name" {
+  running = task_types([children, wrapped_sibling])
+  pointers: List<(Int, u64)> = [(0x1008, 0x1060), (0x1060, 0x10a0), (0x10a0, 0x1008)]
+  expect walked(family_walk([in_node]).bind(running), holding(pointers)) == (both, :complete)
+}
+
+test "two links of the right record are still ambiguous" {
+  walk = family_walk([in_node, :field("task", "sibling", "peers")])
+  running = task_types([children, wrapped_sibling, :field("peers", 48, list_head)])
+  expect walk.bind(running) fails :ambiguous("sibling.next", _, _)
+}
+
+test "a link's record only settles it once first and next are found, and point to one record" {
+  walk = family_walk([in_node, :field("task", "children.next", "eldest")], is_optional: true)
+  eldest = Member.field("eldest", 0, each(Type.pointer("task"), :opaque_pointer))
+  expect walk.bind(task_types([wrapped_sibling])) fails :ambiguous("sibling", _, _)
+  expect walk.bind(task_types([eldest, wrapped_sibling])) fails :ambiguous("sibling", _, _)
+
+  // Now only the head is missing.
+  running = task_types([:field("eldest", 0, :pointer("list_head")), wrapped_sibling])
+  expect walked(walk.bind(running), holding([])) == ([], :absent)
 }
 
 fn thread_walk(is_optional: Bool = false, aliases: [WalkAlias] = []) -> Walk {

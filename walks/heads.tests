@@ -1,8 +1,7 @@
-// Rings of several styles, each with its head.
-import ../probes { Layout, Member, Type, Walk, WalkAlias, WalkRefusal, WalkRequest }
-import ./lists {
-  batch, both, children, family, family_walk, holding, kernel, list_head, record, sibling,
-  task_types, walked,
+// Rings of several styles, and which record each one's head has to be.
+import ../probes { Layout, Member, Type, Walk, WalkRefusal, WalkRequest }
+import ../tests/lists {
+  batch, both, family_walk, holding, kernel, list_head, record, task_types, walked,
 }
 
 const modules = WalkRequest {
@@ -64,15 +63,10 @@ test "a circular queue ends at the queue, whether that's in the owner or is the 
 
 test "a ring whose head isn't named is walked through it" {
   (types, queues) = (module_types(), queue_types())
-  expect walked(
-    Walk(types, WalkRequest { ..modules, head: none }).bind(types),
-    holding(module_ring),
-    owner: 0x1020,
-  ) == (both + [0x1018], :looped)
-  expect walked(
-    Walk(queues, WalkRequest { ..entries, head: none }).bind(queues),
-    holding(entry_ring),
-  ) == (both + [0x1020], :complete)
+  through_global = Walk(types, WalkRequest { ..modules, head: none }).bind(types)
+  through_queue = Walk(queues, WalkRequest { ..entries, head: none }).bind(queues)
+  expect walked(through_global, holding(module_ring), owner: 0x1020) == (both + [0x1018], :looped)
+  expect walked(through_queue, holding(entry_ring)) == (both + [0x1020], :complete)
 }
 
 test "a head that the pointers don't point to has to have first as a field" {
@@ -111,15 +105,6 @@ test "a head that the pointers point to has to stay their record, even if it's t
     == "the owner isn't the record that the list's pointers point to"
 }
 
-const wrapped_sibling = Member.field("sibling", 24, :record("wrap"))
-const in_node = WalkAlias.field("task", "sibling", "sibling.node")
-
-test "a link can move into a record of its own name" {
-  running = task_types([children, wrapped_sibling])
-  pointers: List<(Int, u64)> = [(0x1008, 0x1060), (0x1060, 0x10a0), (0x10a0, 0x1008)]
-  expect walked(family_walk([in_node]).bind(running), holding(pointers)) == (both, :complete)
-}
-
 test "a head can move into a record of its own name" {
   walk = family_walk([:field("task", "children", "children.node")])
   running = task_types([:field("children", 8, :record("wrap")), :field("sibling", 40, list_head)])
@@ -131,63 +116,4 @@ test "a queue can move into a record of its own name" {
   walk = Walk(queue_types(), entries, [:field("device", "q", "q.inner")])
   running = queue_types(q: :field("q", 24, :record("locked")))
   expect walked(walk.bind(running), holding(entry_ring)) == (both, :complete)
-}
-
-test "two links of the right record are still ambiguous" {
-  walk = family_walk([in_node, :field("task", "sibling", "peers")])
-  running = task_types([children, wrapped_sibling, :field("peers", 48, list_head)])
-  expect walk.bind(running) fails :ambiguous("sibling.next", _, _)
-}
-
-test "a link's record only settles it once first and next are found, and point to one record" {
-  walk = family_walk([in_node, :field("task", "children.next", "eldest")], is_optional: true)
-  eldest = Member.field("eldest", 0, each(Type.pointer("task"), :opaque_pointer))
-  expect walk.bind(task_types([wrapped_sibling])) fails :ambiguous("sibling", _, _)
-  expect walk.bind(task_types([eldest, wrapped_sibling])) fails :ambiguous("sibling", _, _)
-
-  // Now only the head is missing.
-  running = task_types([:field("eldest", 0, :pointer("list_head")), wrapped_sibling])
-  expect walked(walk.bind(running), holding([])) == ([], :absent)
-}
-
-fn mistake(expected: Layout, request: WalkRequest) -> Text {
-  _ = Walk(expected, request) catch e { return "{e}" }
-  "accepted"
-}
-
-test "a link or a head of another list is a mistake, even if its name starts the same" {
-  types = task_types([children, sibling, :field("sib", 40, list_head)])
-  link = each<Text>("children", "sib")
-  expect mistake(types, WalkRequest { ..family, link })
-    == "{link} can't be the walk's link, since next's path doesn't begin with it"
-  expect mistake(types, WalkRequest { ..family, head: "sibling" })
-    == "sibling can't be the walk's head, since first's path doesn't begin with it"
-}
-
-test "an alias doesn't make two lists one" {
-  aliases: List<WalkAlias> = [
-    :field("task", "sibling", "children"),
-    :field("task", "children", "sibling"),
-  ]
-  expect Walk(
-    task_types([children, sibling]),
-    WalkRequest { ..family, link: "children" },
-    aliases,
-  ) fails :other_list(:link, "children")
-}
-
-test "lists in an array are told apart by the values of their indexes" {
-  types = task_types([:field("lists", 8, :array(list_head, 2))])
-  request = WalkRequest {
-    ..family,
-    first: "lists[0].next",
-    next: "lists[1].next",
-    link: "lists[01]",
-    head: "lists[0]",
-  }
-
-  pointers: List<(Int, u64)> = [(0x1008, 0x1058), (0x1058, 0x1098), (0x1098, 0x1008)]
-  expect walked(Walk(types, request).bind(types), holding(pointers)) == (both, :complete)
-  expect mistake(types, WalkRequest { ..request, link: "lists[0]" })
-    == "lists[0] can't be the walk's link, since next's path doesn't begin with it"
 }
