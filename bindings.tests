@@ -2,7 +2,7 @@ import random { Rng }
 
 import ./scalars { Kind, Scalar }
 import ./search { Location }
-import ./tests/plain
+import ./tests/plain { exactly }
 
 fn target(take pointers: List<Size>, bit_offset: Int, scalar: Scalar) -> Target? {
   Target { location: Location { pointers, bit_offset, scalar }, expected: scalar }
@@ -61,20 +61,11 @@ test "nothing is left over from an earlier read" {
   expect readings == [:absent, :unreadable, :unreadable]
 }
 
-// The plain way to read: each path by itself, straight from where it was found. Floats are given by
-// their bits, since a NaN isn't equal to itself.
-fn plain_read(case: Case, root: u64) -> List<(Reading, u64)> {
-  exactly(case.targets.map(target => {
-    Target { location, expected } = target else return :absent
-    plain.read(case.memory(), root, case.pointer_width, location, expected)
-  }))
-}
-
-fn exactly(readings: [Reading]) -> List<(Reading, u64)> {
-  readings.map(reading => if reading is :float(x) {
-    (Reading.float(0.0), x.bits())
-  } else {
-    (reading, u64(0))
+// The plain way to read: each path by itself, straight from where it was found.
+fn plain_read(case: Case, root: u64) -> List<(Text, i128)> {
+  case.targets.map(target => {
+    Target { location, expected } = target else return exactly(:absent)
+    exactly(plain.read(case.memory(), root, case.pointer_width, location, expected))
   })
 }
 
@@ -133,7 +124,7 @@ test "a plan reads what the plain version does" (seed: u64) {
   for _ in 0..20 {
     root = any_address(edit rng, case.base)
     binding.read_into(case.memory(), root, edit readings)
-    expect exactly(readings) == plain_read(case, root)
+    expect readings.map(exactly) == plain_read(case, root)
   }
 }
 
@@ -144,8 +135,8 @@ test "following the groups by hand gives what read does" (seed: u64) {
   expect Set.of(binding.groups.map(group => group.pointers)).size == binding.groups.size
   for _ in 0..20 {
     root = any_address(edit rng, case.base)
-    expect exactly(plain.read_by_hand(binding, case.memory(), root, case.pointer_width))
-      == exactly(binding.read(case.memory(), root))
+    expect plain.read_by_hand(binding, case.memory(), root, case.pointer_width).map(exactly)
+      == binding.read(case.memory(), root).map(exactly)
   }
 }
 
@@ -160,7 +151,7 @@ test "read_each gives each record the plain version's readings, in order" (seed:
   roots = any_roots(edit rng, case.base)
   flatten(case.targets, case.pointer_width).read_each(case.memory(), roots, (at, readings) => {
     expect at == count
-    expect exactly(readings) == plain_read(case, roots[at])
+    expect readings.map(exactly) == plain_read(case, roots[at])
     count += 1
   })
 

@@ -2,6 +2,7 @@
 import random { Rng }
 
 import ../probes { Alias, Binding, Layout, Member, Memory, Probe, Reading, Record, Request, Type }
+import ./draws { pick }
 import ./model { Move, Program, Rename, Spot, Verdict, written }
 import ./plain { exactly }
 
@@ -11,8 +12,6 @@ const names: List<Text> = [
 ]
 
 const value_names = 5
-
-fn pick<T: Copy>(edit rng: Rng, items: [T]) -> T { items[rng.below(items.size)] }
 
 fn any_integer(edit rng: Rng) -> Type {
   width = if rng.chance(0.5) { pick(edit rng, [8, 16, 32, 64]) } else { 1 + rng.below(64) }

@@ -2,10 +2,9 @@
 import random { Rng }
 
 import ../probes { Layout, Member, Memory, Record, Type, Walk, WalkAlias, WalkRefusal, WalkRequest }
+import ./draws { pick }
 import ./model { Move, Program, Rename, Verdict, written }
 import ./walk_model { Judgment, Plan }
-
-fn pick<T: Copy>(edit rng: Rng, items: [T]) -> T { items[rng.below(items.size)] }
 
 // Each record's fields, with their usual types, for the names that a version gives two records.
 fn usual_fields(group: Text, task: Text) -> List<(Text, Size, List<(Text, Type)>)> {
