@@ -1,10 +1,11 @@
 // Walks in one call.
 import sim
 
-import ./probes { Probe }
+import ./probes { Probe, Walk, WalkRequest }
 import ./scalars { Reading }
 import ./tests/lists {
-  all_three, bound_ring, expected_kernel, rebuilt_kernel, ring_of_three, walked, words_at,
+  all_three, bound_ring, children, expected_kernel, family, holding, rebuilt_kernel, ring_of_three,
+  sibling, task_types, walked, words_at,
 }
 
 pub fn site(offset: Size, take pointers: List<Size> = []) -> Site {
@@ -34,6 +35,13 @@ test "a ring gives its items, ready for a probe" {
   probe.bind(rebuilt_kernel())
     .read_each(image.memory(), walked(bound, image).0, (_, row) => pids.extend(row))
   expect pids == [:signed(7), :signed(8), :signed(9)]
+}
+
+test "a ring can be walked backwards" {
+  types = task_types([children, sibling])
+  walk = Walk(types, WalkRequest { ..family, first: "children.prev", next: "sibling.prev" })
+  image = holding([(0x1010, 0x1098), (0x10a0, 0x1058), (0x1060, 0x1008)])
+  expect walked(walk.bind(types), image) == ([0x1080, 0x1040], :complete)
 }
 
 test "a damaged ring gives the items before the damage" {

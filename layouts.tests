@@ -91,6 +91,18 @@ test "a record can't hold itself, but it can point to itself" {
     == "accepted"
 }
 
+fn empty_and_task(pid_at: Size) -> List<Record> {
+  [
+    Record { name: "empty", size: 0, members: [:field("again", 0, :record("empty"))] },
+    Record { name: "task", size: 8, members: [:field("pid", pid_at, :signed(32))] },
+  ]
+}
+
+test "a record of no size can't hold itself, but any other flaw is reported first" {
+  expect complaint(empty_and_task(0)) == "record empty holds itself"
+  expect complaint(empty_and_task(5)) == "task.pid goes past the end of the record"
+}
+
 fn a_and_b(length: Size) -> List<Record> {
   [
     Record { name: "task", size: 8, members: [:field("pid", 0, :signed(32))] },

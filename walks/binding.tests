@@ -2,9 +2,9 @@
 // heads.tests has the rules about which record a head has to be.
 import ../probes { Layout, Member, Record, Type, Walk, WalkAlias, WalkRequest }
 import ../tests/lists {
-  all_three, both, children, expected_kernel, family, family_walk, holding, list_head,
-  moved_children, moved_sibling, optional_family, rebuilt_with, ring_of_three, task_types, walked,
-  words_at,
+  all_three, batch, both, children, expected_kernel, family, family_walk, holding, kernel,
+  list_head, moved_children, moved_sibling, optional_family, rebuilt_with, record, ring_of_three,
+  sibling, task_types, walked, words_at,
 }
 
 fn refusal(walk: Walk, running: Layout) -> Text {
@@ -51,6 +51,32 @@ test "a walk's path that could go through an opaque pointer is refused, even if 
   expect refusal(walk, running) == "{path} leads to or through a field of another kind"
 }
 
+test "ambiguous comes before an opaque pointer, and that before absent" {
+  aliases: List<WalkAlias> = [
+    :field("task", "sibling", "peers"),
+    :field("task", "sibling", "family->sibling"),
+  ]
+
+  walk = family_walk(aliases, is_optional: true)
+  opaque = Member.field("family", 0, :opaque_pointer)
+  expect refusal(walk, task_types([children, sibling, :field("peers", 40, list_head), opaque]))
+    == "sibling.next is ambiguous: it could be byte 24, or byte 40"
+  expect walk.bind(task_types([children, opaque])) fails :wrong_kind("sibling.next")
+  expect walked(walk.bind(task_types([children])), holding([])) == ([], :absent)
+}
+
+test "an alias can allow a new kind for next, but not for the link" {
+  running = kernel([
+    record("task", 64, [children, :field("sibling", 24, :pointer("bare"))]),
+    record("bare", 8, []),
+  ])
+
+  alias = WalkAlias.field("task", "sibling.next", "sibling->next")
+  expect family_walk().bind(running) fails :wrong_kind("sibling.next")
+  expect family_walk([alias]).bind(running) fails :missing("sibling.next")
+  expect family_walk([alias], is_optional: true).bind(running) fails :wrong_kind("sibling")
+}
+
 test "a missing path doesn't hide a later one's refusal from an optional walk" {
   changed = rebuilt_with([:field("sibling", 8, :pointer("list_head"))])
   expect Walk(expected_kernel(), family).bind(changed) fails :missing("children.next")
@@ -94,6 +120,24 @@ test "a link can move into a record of its own name" {
   running = task_types([children, wrapped_sibling])
   pointers: List<(Int, u64)> = [(0x1008, 0x1060), (0x1060, 0x10a0), (0x10a0, 0x1008)]
   expect walked(family_walk([in_node]).bind(running), holding(pointers)) == (both, :complete)
+}
+
+test "the link and the head can both move while the pointers shrink" {
+  (pointer, wrap) = (Type.pointer("list_head"), Type.record("wrap"))
+  records = [
+    record("list_head", 8, [:field("next", 0, pointer), :field("prev", 4, pointer)]),
+    record("wrap", 12, [:field("node", 4, list_head)]),
+    record("task", 64, [:field("children", 8, wrap), :field("sibling", 24, wrap)]),
+  ]
+
+  walk = family_walk([in_node, :field("task", "children", "children.node")])
+  bound = walk.bind(Layout(records, 32))
+  image = holding([(0x100c, 0x105c), (0x105c, 0x109c), (0x109c, 0x100c)])
+  expect walked(bound, image) == (both, :complete)
+
+  var walker = bound.start(0x1000)
+  expect batch(edit walker, image, 1) == ([0x1040], :limited)
+  expect batch(edit walker, image, 1) == ([0x1080], :complete)
 }
 
 test "two links of the right record are still ambiguous" {

@@ -5,8 +5,8 @@ import ../tests/lists {
   walked,
 }
 
-fn mistake(expected: Layout, request: WalkRequest) -> Text {
-  _ = Walk(expected, request) catch e { return "{e}" }
+fn mistake(expected: Layout, request: WalkRequest, aliases: [WalkAlias] = []) -> Text {
+  _ = Walk(expected, request, aliases) catch e { return "{e}" }
   "accepted"
 }
 
@@ -75,4 +75,15 @@ test "lists in an array are told apart by the values of their indexes" {
   expect walked(Walk(types, request).bind(types), holding(pointers)) == (both, :complete)
   expect mistake(types, WalkRequest { ..request, link: "lists[0]" })
     == "lists[0] can't be the walk's link, since next's path doesn't begin with it"
+}
+
+test "a bad alias is reported before a wrong type, and that before a link of another list" {
+  types = task_types([children, sibling])
+  request = WalkRequest { ..family, link: "children", head: "" }
+  expect mistake(types, WalkRequest { ..request, head: "sibling" })
+    == "children can't be the walk's link, since next's path doesn't begin with it"
+  expect mistake(types, request)
+    == "the owner can't be the walk's head, which is a record of the type that the list's pointers point to, or has first as a field"
+  expect mistake(types, request, [:field("task", "kids", "children")])
+    == "kids isn't in the expected types"
 }

@@ -33,6 +33,15 @@ test "a global list is its own head" {
   expect batch(edit walker, holding(module_ring), 1) == ([0x1080], :complete)
 }
 
+test "a dummy item is its own head" {
+  types = task_types([:field("after", 16, :pointer("task"))])
+  request = WalkRequest { owner: "task", item: "task", first: "after", next: "after", head: "" }
+  bound = Walk(types, request).bind(types)
+  image = holding([(0x1010, 0x1040), (0x1050, 0x1080), (0x1090, 0x1000)])
+  expect walked(bound, image) == (both, :complete)
+  expect walked(bound, holding([(0x1010, 0x1000)])) == ([], :complete)
+}
+
 const entries = WalkRequest {
   owner: "device",
   item: "entry",
