@@ -4,88 +4,133 @@ import ../probes { Ending, Memory, Type }
 import ./model { Move, Program, Rename, Spot, Verdict, written }
 import ./plain
 
-// The paths are first, next, link and head. Only the last two can be none, and head is empty if
-// it's the owner.
-pub data Plan { owner: Text, item: Text, paths: List<List<Move>?>, is_optional: Bool }
-
-// The offsets of each of a plan's paths, as in a Spot.
-pub type Judgment = bound(List<List<Int>?>) | absent | refused(Verdict, Text)
-
-pub fn mixes_lists(plan: Plan) -> Bool {
-  [some(first), some(next), link, head] = plan.paths else panic("first and next are needed")
-  not next.starts_with(link else []) or not first.starts_with(head else [])
+// The head's path is empty if it's the owner.
+pub data Plan {
+  owner: Text,
+  item: Text,
+  first: List<Move>,
+  next: List<Move>,
+  link: List<Move>?,
+  head: List<Move>?,
+  is_optional: Bool,
 }
 
-// `owner` and `item` are the running version's names for those records, if it has them.
-pub fn judge(
+// The offsets of each of a plan's paths, as in a Spot.
+pub data Offsets { first: List<Int>, next: List<Int>, link: List<Int>?, head: List<Int>? }
+
+pub type Judgment = bound(Offsets) | absent | refused(Verdict, Text)
+
+// A plan and two versions. `owner` and `item` are the running version's names for those records, if
+// it has them.
+pub data Case {
   plan: Plan,
   expected: Program,
   running: Program,
   owner: Text?,
   item: Text?,
-  renames: [Rename],
-) -> Judgment {
-  var found = List.filled(4, List<Spot>()), is_absent = false
-  head = other_head(plan, expected, owner else "")
-  for role, maybe in plan.paths {
-    path = maybe else continue
-    (old_root, new_root) = if role is (0 | 3) { (plan.owner, owner) } else { (plan.item, item) }
-    var verdict = Verdict.missing, follows_opaque = false
-    if new_root is some(root) {
-      (before, after) = (Program { ..expected, root: old_root }, Program { ..running, root })
-      found[role] = model.matches(before, after, path, renames)
-      follows_opaque = model.follows_opaque(before, after, path, renames)
-      if found[role].is_empty() { verdict = model.judge(before, after, path, renames) }
-    }
-
-    if role >= 2 and pointed_at(found[0]) is [record] and pointed_at(found[1]) == [record] {
-      right = if role == 3 { head else record } else { record }
-      if found[role].any(spot => spot.type == right) {
-        found[role].retain(spot => spot.type == right)
-      }
-    }
-
-    if Set.of(found[role].map(spot => spot.offsets)).size > 1 {
-      return :refused(:ambiguous, written(path))
-    }
-
-    if follows_opaque { return :refused(:wrong_kind, written(path)) }
-    if found[role].is_empty() {
-      if not (plan.is_optional and verdict is :missing) { return :refused(verdict, written(path)) }
-      is_absent = true
-    }
-  }
-
-  if is_absent { return :absent }
-  if misfit(found, item else "", head) is some(role) {
-    return :refused(:wrong_kind, written(plan.paths[role] else []))
-  }
-
-  :bound(found.map(spots => spots.first().map(spot => spot.offsets)))
+  renames: List<Rename>,
 }
 
-// The type that the head has to have, if it isn't the pointers' record in the expected types.
-fn other_head(plan: Plan, expected: Program, owner: Text) -> Type? {
-  [some(first), _, _, some(head)] = plan.paths else return none
-  from_owner = Program { ..expected, root: plan.owner }
-  type = model.type_at(from_owner, head)
-  if type is :record(name) and model.type_at(from_owner, first) == :pointer(name) { return none }
-  if head.is_empty() { :record(owner) } else { type }
+pub fn mixes_lists(plan: Plan) -> Bool {
+  not plan.next.starts_with(plan.link else []) or not plan.first.starts_with(plan.head else [])
 }
 
-// The position of the first path whose type doesn't agree.
-fn misfit(found: [List<Spot>], item: Text, head: Type?) -> Int? {
-  links: List<Type> = if found[2].is_empty() {
-    [:record(item)]
-  } else {
-    found[2].map(spot => spot.type)
+pub fn judge(case: Case) -> Judgment {
+  found = find_paths(case)
+  for finding in found.in_order() {
+    if finding.refusal(case.plan.is_optional) is some(verdict) {
+      return :refused(verdict, written(finding.path))
+    }
   }
 
-  [record] = pointed_at(found[0]) else return 0
-  if not links.has(record) { return 0 }
-  if pointed_at(found[1]) != [record] { return 1 }
-  if found[2].any(spot => spot.offsets.size > 1) { return 2 }
-  if not found[3].is_empty() and found[3].all(spot => spot.type != (head else record)) { return 3 }
+  if found.in_order().any(finding => finding.spots.is_empty()) { return :absent }
+  if misfit(case, found) is some(finding) { return :refused(:wrong_kind, written(finding.path)) }
+  :bound(Offsets {
+    first: found.first.offsets(),
+    next: found.next.offsets(),
+    link: found.link?.offsets(),
+    head: found.head?.offsets(),
+  })
+}
+
+// Everywhere that a path leads in the running version, with the kind that it should have.
+data Finding {
+  path: List<Move>,
+  spots: List<Spot> = [],
+  follows_opaque: Bool = false,
+  has_changed_kind: Bool = false,
+}
+
+data Findings { first: Finding, next: Finding, link: Finding?, head: Finding? }
+
+fn Findings.in_order(self) -> List<Finding> {
+  [some(@first), some(@next), @link, @head].filter_map(finding => finding)
+}
+
+fn find_paths(case: Case) -> Findings {
+  plan = case.plan
+  first = find(case, plan.first, plan.owner, case.owner)
+  next = find(case, plan.next, plan.item, case.item)
+  var link = plan.link.map(path => find(case, path, plan.item, case.item))
+  var head = plan.head.map(path => find(case, path, plan.owner, case.owner))
+  if pointed_at(first.spots) is [record] and pointed_at(next.spots) == [record] {
+    link = link?.preferring(record)
+    head = head?.preferring(head_type(case, record))
+  }
+
+  Findings { first, next, link, head }
+}
+
+fn find(case: Case, path: [Move], expected_root: Text, running_root: Text?) -> Finding {
+  root = running_root else return Finding { path }
+  expected = Program { ..case.expected, root: expected_root }
+  running = Program { ..case.running, root }
+  spots = model.matches(expected, running, path, case.renames)
+  Finding {
+    path,
+    spots,
+    follows_opaque: model.follows_opaque(expected, running, path, case.renames),
+    has_changed_kind: spots.is_empty()
+      and model.judge(expected, running, path, case.renames) is :wrong_kind,
+  }
+}
+
+// Records of other types are ignored, if there's one of the right type.
+fn Finding.preferring(self, right: Type) -> Finding {
+  spots = @spots.filter(spot => spot.type == right)
+  if spots.is_empty() { self } else { Finding { ..self, spots } }
+}
+
+fn Finding.refusal(self, is_optional: Bool) -> Verdict? {
+  if Set.of(@spots.map(spot => spot.offsets)).size > 1 { return :ambiguous }
+  if @follows_opaque or @has_changed_kind { return :wrong_kind }
+  if @spots.is_empty() and not is_optional { :missing } else { none }
+}
+
+fn Finding.has(self, type: Type) -> Bool { @spots.any(spot => spot.type == type) }
+fn Finding.offsets(self) -> List<Int> { @spots[0].offsets }
+
+// A head that's the pointers' record in the expected types has to stay so. Any other keeps its
+// name, or has the owner's if it's the owner.
+fn head_type(case: Case, pointed_to: Type) -> Type {
+  head = case.plan.head else panic("the plan has no head")
+  expected = Program { ..case.expected, root: case.plan.owner }
+  type = model.type_at(expected, head)
+  if type is :record(name) and model.type_at(expected, case.plan.first) == :pointer(name) {
+    return pointed_to
+  }
+
+  if head.is_empty() { :record(case.owner else "") } else { type }
+}
+
+// The first path whose type doesn't agree, once all of them are found.
+fn misfit(case: Case, found: Findings) -> Finding? {
+  Findings { first, next, link, head } = found
+  [record] = pointed_at(first.spots) else return first
+  if not (link?.has(record) else (record == :record(case.item else ""))) { return first }
+  if pointed_at(next.spots) != [record] { return next }
+  if link is some(finding) and finding.offsets().size > 1 { return link }
+  if head is some(finding) and not finding.has(head_type(case, record)) { return head }
   none
 }
 
@@ -99,7 +144,7 @@ fn pointed_at(spots: [Spot]) -> List<Type> {
 
 // Finds the whole list, and only then applies the limit.
 pub fn walk(
-  offsets: [List<Int>?],
+  offsets: Offsets,
   width: Int,
   memory: Memory,
   owner: u64,
@@ -112,7 +157,7 @@ pub fn walk(
 
 // Finds the whole list, and hands it out a batch at a time.
 pub fn batches(
-  offsets: [List<Int>?],
+  offsets: Offsets,
   width: Int,
   memory: Memory,
   owner: u64,
@@ -128,20 +173,20 @@ pub fn batches(
 }
 
 fn find_all(
-  offsets: [List<Int>?],
+  offsets: Offsets,
   width: Int,
   memory: Memory,
   owner: u64,
   edit items: List<u64>,
 ) -> Ending {
-  [some(first), some(next), link, head_offsets] = offsets else panic("first and next are needed")
-  var pointer = load(memory, width, address_of(memory, width, owner, first))
-  head = head_offsets.map(each => address_of(memory, width, owner, each))
+  var pointer = load(memory, width, address_of(memory, width, owner, offsets.first))
+  head = offsets.head.map(each => address_of(memory, width, owner, each))
+  link_at = if offsets.link is some([bits]) { bits / 8 } else { 0 }
   while pointer != 0 {
     if head == pointer { return :complete }
-    item = u64.of(pointer - (link else [0])[0] / 8) else return :unreadable
+    item = u64.of(pointer - link_at) else return :unreadable
     if items.has(item) { return :looped }
-    pointer = load(memory, width, address_of(memory, width, item, next))
+    pointer = load(memory, width, address_of(memory, width, item, offsets.next))
     items.push(item)
   }
 

@@ -1,10 +1,13 @@
 // Binds random walks to random versions, walks random memory, and compares that with the model.
 import random { Rng }
 
-import ../probes { Layout, Member, Memory, Record, Type, Walk, WalkAlias, WalkRefusal, WalkRequest }
+import ../probes {
+  BoundWalk, Ending, Layout, Member, Record, Type, Walk, WalkAlias, WalkRefusal, WalkRequest,
+}
 import ./draws { pick }
+import ./lists { Image, batch, walked }
 import ./model { Move, Program, Rename, Verdict, written }
-import ./walk_model { Judgment, Plan }
+import ./walk_model { Case, Judgment, Plan }
 
 // Each record's fields, with their usual types, for the names that a version gives two records.
 fn usual_fields(group: Text, task: Text) -> List<(Text, Size, List<(Text, Type)>)> {
@@ -78,30 +81,33 @@ fn any_plan(edit rng: Rng) -> Plan {
   (in_owner, in_item) =
     (pick<Text>(edit rng, ["", "", "extra->"]), pick<Text>(edit rng, ["", "", "extra->"]))
   is_ring = rng.chance(0.6)
-  paths: List<Text?> = if rng.chance(0.25) {
+  (first, next, link, head): (Text, Text, Text?, Text?) = if rng.chance(0.25) {
     // The head has first as a field, and may be the owner, or a record of another type.
-    head = if owner == "group" { pick<Text>(edit rng, ["", "idle", "own", "own"]) } else { "" }
-    ["{head}.next".trim_prefix("."), "{in_item}next", none, head]
+    holder = if owner == "group" { pick<Text>(edit rng, ["", "idle", "own", "own"]) } else { "" }
+    ("{holder}.next".trim_prefix("."), "{in_item}next", none, holder)
   } else if rng.chance(0.6) {
-    [
+    (
       "{in_owner}kids.next",
       "{in_item}peer.next",
       "peer",
       if is_ring { "{in_owner}kids" } else { none },
-    ]
+    )
   } else {
-    [
+    (
       "{in_owner}next",
       "{in_item}next",
       none,
       if is_ring and owner == "group" { "idle" } else { none },
-    ]
+    )
   }
 
   Plan {
     owner,
     item: "task",
-    paths: paths.map(path => path.map(text => path_of(text))),
+    first: path_of(first),
+    next: path_of(next),
+    link: link.map(text => path_of(text)),
+    head: head.map(text => path_of(text)),
     is_optional: rng.chance(0.5),
   }
 }
@@ -120,16 +126,36 @@ const known_renames: List<(Text, Text, Text)> = [
   ("node", "next", "next2"),
 ]
 
+// The aliases are the case's renames, and one more name each for the owner and the item.
+fn any_case(edit rng: Rng) -> (Case, List<WalkAlias>) {
+  (expected, running, plan) = (expected_program(), any_running(edit rng), any_plan(edit rng))
+  chosen = known_renames.filter(_ => rng.chance(0.15))
+  owner_alias: Text = if rng.chance(0.1) {
+    "none"
+  } else if plan.owner == "task" {
+    "lwp"
+  } else {
+    "team"
+  }
+
+  item_alias: Text = if rng.chance(0.1) { "none" } else { "lwp" }
+  aliases = chosen.map(((record, from, to)) => WalkAlias.field(record, from, to))
+    + [:owner(owner_alias), :item(item_alias)]
+  renames =
+    chosen.map(((record, from, to)) => Rename { record, from: path_of(from), to: path_of(to) })
+  owner: Text? = model.possible_roots(running, [plan.owner, owner_alias]).first()
+  item: Text? = model.possible_roots(running, [plan.item, item_alias]).first()
+  (Case { plan, expected, running, owner, item, renames }, aliases)
+}
+
 fn request_of(plan: Plan) -> WalkRequest {
-  [some(first), some(next), link, head] =
-    plan.paths.map(path => path.map(each => written(each))) else panic("first and next are needed")
   WalkRequest {
     owner: plan.owner,
     item: plan.item,
-    first,
-    next,
-    link,
-    head,
+    first: written(plan.first),
+    next: written(plan.next),
+    link: plan.link.map(path => written(path)),
+    head: plan.head.map(path => written(path)),
     is_optional: plan.is_optional,
   }
 }
@@ -167,66 +193,46 @@ fn judgment_of(refusal: WalkRefusal) -> Judgment {
 
 // Returns the mistake or the refusal, or the ending of each walk.
 fn compare_once(edit rng: Rng) -> List<Text> {
-  (expected, running, plan) = (expected_program(), any_running(edit rng), any_plan(edit rng))
-  chosen = known_renames.filter(_ => rng.chance(0.15))
-  renames =
-    chosen.map(((record, from, to)) => Rename { record, from: path_of(from), to: path_of(to) })
-  owner_alias: Text = if rng.chance(0.1) {
-    "none"
-  } else if plan.owner == "task" {
-    "lwp"
-  } else {
-    "team"
-  }
-
-  item_alias: Text = if rng.chance(0.1) { "none" } else { "lwp" }
-  aliases = chosen.map(((record, from, to)) => WalkAlias.field(record, from, to))
-    + [:owner(owner_alias), :item(item_alias)]
-
-  if walk_model.mixes_lists(plan) {
-    expect Walk(Layout(expected.records), request_of(plan), aliases) fails :other_list(_, _)
+  (case, aliases) = any_case(edit rng)
+  (expected, request) = (Layout(case.expected.records), request_of(case.plan))
+  if walk_model.mixes_lists(case.plan) {
+    expect Walk(expected, request, aliases) fails :other_list(_, _)
     return ["other_list"]
   }
 
-  owner: Text? = model.possible_roots(running, [plan.owner, owner_alias]).first()
-  item: Text? = model.possible_roots(running, [plan.item, item_alias]).first()
-  judgment = walk_model.judge(plan, expected, running, owner, item, renames)
-  walk = Walk(Layout(expected.records), request_of(plan), aliases)
-  layout = Layout(running.records, running.pointer_width)
-  bound = walk.bind(layout) catch refusal {
+  judgment = walk_model.judge(case)
+  walk = Walk(expected, request, aliases)
+  running = Layout(case.running.records, case.running.pointer_width)
+  bound = walk.bind(running) catch refusal {
     expect judgment_of(refusal) == judgment
     return [refusal.name]
   }
 
   expect judgment is not :refused(_, _)
   List.filled_by(8, _ => {
-    base = pick<u64>(edit rng, [0, 8, 0x1000, (1 << 32) - 96, u64.max_value() - 127])
-    bytes = any_bytes(edit rng, base, running.pointer_width)
-    (memory, address) = (Memory { base, bytes }, base +% 8 * u64(rng.below(20)))
-    limit = any_limit(edit rng)
-    walked = bound.walk(memory, address, limit)
-    limits = List.filled_by(6, _ => any_limit(edit rng))
-    var walker = bound.start(address)
-    batches = limits.map(size => {
-      batch = walker.next_batch(memory, size)
-      (batch.addresses, batch.ending)
-    })
-
-    if judgment is :bound(offsets) {
-      expect (walked.addresses, walked.ending)
-        == walk_model.walk(offsets, running.pointer_width, memory, address, limit)
-      expect batches == walk_model.batches(offsets, running.pointer_width, memory, address, limits)
-    } else {
-      expect walked.addresses.is_empty() and walked.ending is :absent
-      expect batches.all(((addresses, ending)) => addresses.is_empty() and ending is :absent)
-    }
-
-    if walked.ending is :complete and plan.paths[3] is not none {
-      "ring"
-    } else {
-      Text(walked.ending.name)
-    }
+    ending = compare_walks(edit rng, bound, judgment, case.running.pointer_width)
+    if ending is :complete and request.head is not none { "ring" } else { Text(ending.name) }
   })
+}
+
+// Walks a random memory, in one call and in batches. Returns the one call's ending.
+fn compare_walks(edit rng: Rng, bound: BoundWalk, judgment: Judgment, width: Int) -> Ending {
+  base = pick<u64>(edit rng, [0, 8, 0x1000, (1 << 32) - 96, u64.max_value() - 127])
+  image = Image { base, bytes: any_bytes(edit rng, base, width) }
+  owner = base +% 8 * u64(rng.below(20))
+  (limit, limits) = (any_limit(edit rng), List.filled_by(6, _ => any_limit(edit rng)))
+
+  var walker = bound.start(owner)
+  whole = walked(bound, image, limit, owner)
+  batches = limits.map(size => batch(edit walker, image, size))
+  if judgment is :bound(offsets) {
+    expect whole == walk_model.walk(offsets, width, image.memory(), owner, limit)
+    expect batches == walk_model.batches(offsets, width, image.memory(), owner, limits)
+  } else {
+    expect whole == ([], :absent) and batches.all(each => each == ([], :absent))
+  }
+
+  whole.1
 }
 
 test "binding and walking agree with the model" (seed: u64) {
