@@ -202,81 +202,141 @@ fn any_bytes(edit rng: Rng, base: u64) -> List<u8> {
 
 fn layout_of(program: Program) -> Layout { Layout(program.records, program.pointer_width) }
 
-// Returns the name of each outcome that came up, and of each rare input that a path was found with.
-fn compare_once(edit rng: Rng) -> List<Text> {
+// Two versions, and the aliases and paths to try on them.
+data Case {
+  expected: Program,
+  running: Program,
+  root_aliases: List<Text>,
+  roots: List<Text>,  // The running records that the probe could take for its root.
+  renames: List<Rename>,
+  bad_renames: List<Rename>,  // These have two meanings in the expected types.
+  questions: List<Question>,
+}
+
+data Question { path: List<Move>, is_optional: Bool }
+
+fn Question.request(self) -> Request {
+  if @is_optional { :optional(written(@path)) } else { :required(written(@path)) }
+}
+
+fn any_case(edit rng: Rng) -> Case {
   expected = any_expected(edit rng)
   var running = any_running(edit rng)
-  var renames = List<Rename>()
-  for rename in known_renames.filter(_ => rng.chance(0.25)) {
-    if model.has_one_meaning(expected, rename.record, rename.from) {
-      renames.push(rename)
-    } else {
-      expect Probe(layout_of(expected), "node", [], [alias_of(rename)]) fails :ambiguous_path(_)
-    }
+  chosen = known_renames.filter(_ => rng.chance(0.25))
+  renames = chosen.filter(rename => model.has_one_meaning(expected, rename.record, rename.from))
+  bad_renames = chosen.filter(rename => not renames.has(rename))
+  root_aliases = List<Text>.filled(rng.below(3), "vertex")
+  roots = model.possible_roots(running, root_aliases + ["node"])
+  if roots is [only] { running.root = only }
+  questions =
+    List.filled_by(12, _ => Question { path: any_path(edit rng), is_optional: rng.chance(0.5) })
+  Case { expected, running, root_aliases, roots, renames, bad_renames, questions }
+}
+
+fn Case.probe(self, requests: [Request]) -> Probe {
+  aliases = @root_aliases.map(name => Alias.root(name)) + @renames.map(alias_of)
+  Probe(layout_of(@expected), "node", requests, aliases)
+}
+
+// What the model says of a question.
+type Fate = mistake | refused(Verdict) | found(Spot) | absent
+
+fn Case.fate_of(self, question: Question) -> Fate {
+  if not model.has_one_meaning(@expected, "node", question.path) { return :mistake }
+  verdict: Verdict = if @roots.is_empty() {
+    :missing
+  } else {
+    model.judge(@expected, @running, question.path, @renames)
   }
 
-  root_aliases = List<Text>.filled(rng.below(3), "vertex")
-  aliases = root_aliases.map(name => Alias.root(name)) + renames.map(alias_of)
+  match verdict {
+    :found(spot) => :found(spot)
+    :missing if question.is_optional => :absent
+    else => :refused(verdict)
+  }
+}
 
-  roots = model.possible_roots(running, root_aliases + ["node"])
-  if roots.size > 1 {
-    probe = Probe(layout_of(expected), "node", [:optional("parts[0].count")], aliases)
-    expect probe.bind(layout_of(running)) fails :ambiguous_root("node", "vertex")
+// Returns the name of each outcome that came up, and of each rare input that a path was found with.
+fn compare_once(edit rng: Rng) -> List<Text> {
+  case = any_case(edit rng)
+  for rename in case.bad_renames {
+    expect Probe(layout_of(case.expected), "node", [], [alias_of(rename)]) fails :ambiguous_path(_)
+  }
+
+  if case.roots.size > 1 {
+    probe = case.probe([:optional("parts[0].count")])
+    expect probe.bind(layout_of(case.running)) fails :ambiguous_root("node", "vertex")
     return ["ambiguous root"]
   }
 
-  if roots is [only] { running.root = only }
+  judged = case.questions.map(question => (question, case.fate_of(question)))
+  binding = compare_binding(case, judged)
+  readings = compare_readings(edit rng, case, judged, binding)
+  judged.flat_map(((question, fate)) => outcome_names(case, question, fate)) + readings
+}
 
-  // Each path that should be refused is tried after all those so far that shouldn't.
-  var requests = List<Request>(), found = List<(Type, Spot)?>(), outcomes = List<Text>()
-  for _ in 0..12 {
-    path = any_path(edit rng)
-    text = written(path)
-    request: Request = if rng.chance(0.5) { :optional(text) } else { :required(text) }
-    if not model.has_one_meaning(expected, "node", path) {
-      expect Probe(layout_of(expected), "node", [request]) fails :ambiguous_path(_)
-      outcomes.push("ambiguous probe")
-      continue
-    }
-
-    verdict: Verdict = if roots.is_empty() {
-      :missing
-    } else {
-      model.judge(expected, running, path, renames)
-    }
-
-    if verdict is :found(spot) {
-      requests.push(request)
-      found.push((model.type_at(expected, path), spot))
-      outcomes.append(
-        ["cookie", "items", "grid"].filter_map(name => text.find_bytes(name).map(_ => Text(name)))
-      )
-      if running.root != "node" { outcomes.push("renamed root") }
-    } else if verdict is :missing and request is :optional(_) {
-      requests.push(request)
-      found.push(none)
-      if not roots.is_empty() and model.trips_a_spelling(expected, running, path, renames) {
-        outcomes.push("second kind")
+// Each path that should be refused is tried after all those so far that shouldn't. Returns the
+// binding of all that shouldn't.
+fn compare_binding(case: Case, judged: [(Question, Fate)]) -> Binding {
+  running = layout_of(case.running)
+  var accepted = List<Request>()
+  for (question, fate) in judged {
+    request = question.request()
+    match fate {
+      :found(_) | :absent => accepted.push(request)
+      :mistake => {
+        expect Probe(layout_of(case.expected), "node", [request]) fails :ambiguous_path(_)
       }
-    } else {
-      probe = Probe(layout_of(expected), "node", requests + [request], aliases)
-      expect refusal(probe, layout_of(running)) == (verdict, text)
-      outcomes.push("{verdict}")
+      :refused(verdict) => {
+        probe = case.probe(accepted + [request])
+        expect refusal(probe, running) == (verdict, written(question.path))
+      }
     }
   }
 
-  binding = Probe(layout_of(expected), "node", requests, aliases).bind(layout_of(running))
+  case.probe(accepted).bind(running)
+}
+
+// Reads three records from a random memory. Returns the names of the first one's readings.
+fn compare_readings(
+  edit rng: Rng,
+  case: Case,
+  judged: [(Question, Fate)],
+  binding: Binding,
+) -> List<Text> {
   base = pick(edit rng, bases)
   bytes = any_bytes(edit rng, base)
   memory = Memory { base, bytes }
   addresses = List.filled_by(3, _ => base +% u64.wrap(8 * rng.below(34) - 8))
-  rows = addresses.map(address => found.map(each => {
-    (wanted, spot) = each else return exactly(:absent)
-    exactly(model.read(expected, wanted, running, spot, memory, address))
+  rows = addresses.map(address => judged.filter_map(((question, fate)) => match fate {
+    :found(spot) => {
+      wanted = model.type_at(case.expected, question.path)
+      some(exactly(model.read(case.expected, wanted, case.running, spot, memory, address)))
+    }
+    :absent => some(exactly(:absent))
+    :mistake | :refused(_) => none
   }))
 
-  expect_rows(binding, running.pointer_width, memory, addresses, rows)
-  outcomes + rows[0].map(reading => reading.0)
+  expect_rows(binding, case.running.pointer_width, memory, addresses, rows)
+  rows[0].map(reading => reading.0)
+}
+
+// These are only counted, to show how wide the random cases are.
+fn outcome_names(case: Case, question: Question, fate: Fate) -> List<Text> {
+  match fate {
+    :mistake => ["ambiguous probe"]
+    :refused(verdict) => ["{verdict}"]
+    :found(_) => {
+      rare: List<Text> = ["cookie", "items", "grid"]
+      rare.filter(name => written(question.path).contains(name))
+        + if case.running.root == "node" { [] } else { ["renamed root"] }
+    }
+    :absent => {
+      has_second_kind = not case.roots.is_empty()
+        and model.trips_a_spelling(case.expected, case.running, question.path, case.renames)
+      if has_second_kind { ["second kind"] } else { [] }
+    }
+  }
 }
 
 // Every way to read gives these rows, one for each address.
