@@ -183,8 +183,8 @@ pub fn Probe.bind(self, running: Layout) -> Binding fails Refusal {
 // Every spot of the expected kind is at the target, and there is one. Or else the path is optional,
 // and is missing. Either way, it couldn't mean something else behind an opaque pointer.
 spec fn Query.allows(self, running: Layout, root: Text, target: Target?) -> Bool {
-  Spots { all: spots, is_incomplete } = @route.ends(running, root)
-  if is_incomplete { return false }
+  Spots { all: spots, would_follow_opaque } = @route.ends(running, root)
+  if would_follow_opaque { return false }
   Target { location, expected } = target else return @is_optional and @is_missing(running, root)
   expected == @expected and Outcome.found(location).is_right_for(running, @expected.kind(), spots)
 }
@@ -206,7 +206,7 @@ fn Query.locate(self, running: Layout, root: Str) -> Outcome {
 
   candidates = @route.search(running, root)
   outcome = candidates.outcome(running, @expected.kind())
-  if candidates.is_incomplete and outcome is not :ambiguous(_, _) { return :wrong_kind }
+  if candidates.would_follow_opaque and outcome is not :ambiguous(_, _) { return :wrong_kind }
   if outcome is :wrong_kind and @route.aliases_allow_kinds(running, root) {
     :missing
   } else {

@@ -1,6 +1,6 @@
 // A root record and a path from it, each with the other names that the running version may use.
 
-import ./changes { Search }
+import ./changes { AliasedPath }
 import ./layouts { Layout, Type }
 import ./paths { Step }
 import ./probes { BadProbe }
@@ -126,7 +126,7 @@ spec fn Route.spots(self, running: Layout, root: Text, n: Int, count: Int) -> Sp
   by_leg = @spots(running, root, leg.from, @legs.size).after(running, leg.steps)
   Spots {
     all: earlier.all + by_leg.all,
-    is_incomplete: earlier.is_incomplete or by_leg.is_incomplete,
+    would_follow_opaque: earlier.would_follow_opaque or by_leg.would_follow_opaque,
   }
 }
 
@@ -155,7 +155,7 @@ pub fn Route.search(self, running: Layout, root: Str) -> Candidates {
 pub spec fn Route.keeps_its_kinds(self, running: Layout, root: Text) -> Bool {
   @ends(running, root).all.is_empty()
     or (@legs.size > @step_count
-      and Search { legs: @legs, layout: running, root }.allows_every_kind())
+      and AliasedPath { legs: @legs, layout: running, root }.allows_every_kind())
 }
 
 // A field that one spelling can't use hasn't changed kind if another spelling can.
@@ -163,5 +163,5 @@ pub fn Route.aliases_allow_kinds(self, running: Layout, root: Str) -> Bool {
   claim if not @ends(running, root).all.is_empty() { result == @keeps_its_kinds(running, root) }
 
   has_aliases = @legs.size > @step_count
-  has_aliases and spellings.all_come_to_nothing(@legs, running, root)
+  has_aliases and spellings.every_kind_is_allowed(@legs, running, root)
 }

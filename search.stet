@@ -41,7 +41,7 @@ inline fn Place.part(self, offset: i128, type: Type) -> Place {
 pub type Candidates {
   places: Map<Type, List<Place>> = Map(),
   saw_wrong_kind: Bool = false,
-  pub readonly is_incomplete: Bool = false,  // There may be more behind an opaque pointer.
+  pub readonly would_follow_opaque: Bool = false,  // If so, there may be more behind it.
 }
   claim every type, places in @places {
     0 < places.size <= 2
@@ -66,7 +66,7 @@ pub spec fn Candidates.covers(self, spot: Spot?) -> Bool {
 
 // The candidates are some of these spots, and cover the rest.
 pub spec fn Candidates.stands_for(self, spots: Spots) -> Bool {
-  @is_incomplete == spots.is_incomplete
+  @would_follow_opaque == spots.would_follow_opaque
     and (every spot in spots.all { @covers(spot) })
     and every spot: Spot? {
       if @has(spot) { spots.all.has(spot) }
@@ -315,7 +315,7 @@ fn Candidates.add(edit self, take place: Place) {
 }
 
 pub fn Candidates.merge(edit self, other: Candidates) {
-  claim @is_incomplete == (old @is_incomplete or other.is_incomplete)
+  claim @would_follow_opaque == (old @would_follow_opaque or other.would_follow_opaque)
   claim every spot: Spot? {
     if (old self).covers(spot) or other.covers(spot) { @covers(spot) }
   }
@@ -325,7 +325,7 @@ pub fn Candidates.merge(edit self, other: Candidates) {
   }
 
   @saw_wrong_kind = @saw_wrong_kind or other.saw_wrong_kind
-  @is_incomplete = @is_incomplete or other.is_incomplete
+  @would_follow_opaque = @would_follow_opaque or other.would_follow_opaque
   places = other.all_places()
   for at, place in places {
     invariant every done in places[..at] { @covers(done.spot()) }
@@ -361,12 +361,14 @@ fn Candidates.after_step(self, layout: Layout, step: Step) -> Candidates {
   }
 
   claim every spots: Spots {
-    if @stands_for(spots) { result.is_incomplete == spots.is_incomplete_after(step) }
+    if @stands_for(spots) {
+      result.would_follow_opaque == spots.would_follow_opaque_by(step)
+    }
   }
 
   prove if @places.get(:opaque_pointer) is some(opaque) { @has(opaque[0].spot()) }
-  is_incomplete = @is_incomplete or (step is :follow and @places.has(:opaque_pointer))
-  var next = Candidates { saw_wrong_kind: @saw_wrong_kind, is_incomplete }
+  would_follow_opaque = @would_follow_opaque or (step is :follow and @places.has(:opaque_pointer))
+  var next = Candidates { saw_wrong_kind: @saw_wrong_kind, would_follow_opaque }
   places = @all_places()
   for at, place in places {
     invariant every done in places[..at] { next.covers_step(layout, done.spot(), step) }

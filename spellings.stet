@@ -2,7 +2,7 @@
 
 part proofs/spellings
 
-import ./changes { Search, Start }
+import ./changes { AliasedPath, Start }
 import ./layouts { Layout, Type }
 import ./paths { Step }
 import ./search { types_after }
@@ -18,11 +18,12 @@ data Way { position: Size, done: Size }
 // group, and the type of a field that it has reached.
 data Front { ways: List<Way>, type: Type }
 
-// Whether each spelling stops at a missing field, or at one that another spelling goes on through.
-// With both `cred.uid` and `cred->uid`, one always stops at `cred`, and that's no change of kind.
-pub fn all_come_to_nothing(legs: [Leg], layout: Layout, root: Str) -> Bool {
-  spec search = Search { legs, layout, root }
-  claim result == search.allows_every_kind()
+// Whether the aliases allow every kind that a path meets. They allow a field's kind if some
+// spelling that reaches it in the same way can go on through it. So with both `cred.uid` and
+// `cred->uid`, `cred` may be a record or a pointer, although one of the two always stops there.
+pub fn every_kind_is_allowed(legs: [Leg], layout: Layout, root: Str) -> Bool {
+  spec path = AliasedPath { legs, layout, root }
+  claim result == path.allows_every_kind()
 
   var starting_at = Map<Size, List<Way>>()
   for position, leg in legs {
@@ -35,14 +36,14 @@ pub fn all_come_to_nothing(legs: [Leg], layout: Layout, root: Str) -> Bool {
   }
 
   first = Front { ways: starting_at.get(0) else [], type: :record(root) }
-  proof first_is_right(search, first)
+  proof first_is_right(path, first)
   var fronts: List<Front> = [first]
   longest = legs.sum(leg => i128(leg.steps.size))  // No spelling has more steps than this.
   for depth in 0..longest + 1 {
-    invariant is_level(search, fronts, depth) and is_allowed_above(search, depth)
+    invariant is_level(path, fronts, depth) and is_allowed_above(path, depth)
 
     if fronts.is_empty() {
-      proof nothing_is_deeper(search, depth)
+      proof nothing_is_deeper(path, depth)
       return true
     }
 
@@ -59,7 +60,7 @@ pub fn all_come_to_nothing(legs: [Leg], layout: Layout, root: Str) -> Bool {
       }
 
       onward = front.onward(legs, starting_at, layout) else {
-        proof dead_end_is_a_change(search, fronts, depth, front)
+        proof dead_end_is_a_change(path, fronts, depth, front)
         return false
       }
 
@@ -72,13 +73,13 @@ pub fn all_come_to_nothing(legs: [Leg], layout: Layout, root: Str) -> Bool {
       }
     }
 
-    proof next_level(search, fronts, next.keys(), depth)
+    proof next_level(path, fronts, next.keys(), depth)
     fronts = next.keys()
   }
 
   proof {
-    if not fronts.is_empty() { level_has_room(search, fronts, longest + 1) }
-    nothing_is_deeper(search, longest + 1)
+    if not fronts.is_empty() { level_has_room(path, fronts, longest + 1) }
+    nothing_is_deeper(path, longest + 1)
   }
 
   true

@@ -13,21 +13,21 @@ pub spec fn root_spot(record: Text) -> Spot {
   Spot { pointers: [], bit_offset: 0, type: :record(record) }
 }
 
-// Unlike a list in code, this can be of any size. It's incomplete if a step would have had to
-// follow an opaque pointer, since there may be more spots behind that.
-pub spec data Spots { all: List<Spot?>, is_incomplete: Bool = false }
+// Unlike a list in code, this can be of any size. If a step would have had to follow an opaque
+// pointer, there may be more spots behind that.
+pub spec data Spots { all: List<Spot?>, would_follow_opaque: Bool = false }
 
 pub spec fn Spots.after(self, layout: Layout, steps: [Step]) -> Spots {
   last = steps.last() else return self
   before = @after(layout, steps[..steps.size - 1])
   Spots {
     all: before.all.flat_map(spot => next_spots(layout, spot, last)),
-    is_incomplete: before.is_incomplete_after(last),
+    would_follow_opaque: before.would_follow_opaque_by(last),
   }
 }
 
-pub spec fn Spots.is_incomplete_after(self, step: Step) -> Bool {
-  @is_incomplete
+pub spec fn Spots.would_follow_opaque_by(self, step: Step) -> Bool {
+  @would_follow_opaque
     or (step is :follow
       and any each in @all { each is some(spot) and spot.type is :opaque_pointer })
 }
@@ -108,7 +108,7 @@ pub spec fn Spots.are_only_on(self, goal: Goal, site: Site) -> Bool {
 
 // The same, and no other could be behind an opaque pointer.
 pub spec fn Spots.settle_on(self, goal: Goal, site: Site) -> Bool {
-  not @is_incomplete and @are_only_on(goal, site)
+  not @would_follow_opaque and @are_only_on(goal, site)
 }
 
 pub spec fn Spots.reach(self, goal: Goal, site: Site) -> Bool {

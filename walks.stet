@@ -307,7 +307,7 @@ spec fn is_found(route: Route, goal: Goal, running: Layout, root: Text) -> Bool 
 
 spec fn is_missing(route: Route, goal: Goal, running: Layout, root: Text) -> Bool {
   spots = route.ends(running, root)
-  not spots.is_incomplete and spots.never_meet(goal) and route.keeps_its_kinds(running, root)
+  not spots.would_follow_opaque and spots.never_meet(goal) and route.keeps_its_kinds(running, root)
 }
 
 spec fn is_refused(route: Route, goal: Goal, running: Layout, root: Text) -> Bool {
@@ -340,7 +340,7 @@ fn Walk.locate(self, route: Route, wanted: Goal, running: Layout, root: Str) -> 
   candidates = route.search(running, root)
   match candidates.walk_outcome(candidates.goal_given(wanted)) {
     :ambiguous(one, other) => fail :ambiguous(route.path, one, other)
-    _ if candidates.is_incomplete => fail :wrong_kind(route.path)
+    _ if candidates.would_follow_opaque => fail :wrong_kind(route.path)
     :found(site, records) => Landing { path: route.path, site, records }
     :wrong_kind if not route.aliases_allow_kinds(running, root) => fail :wrong_kind(route.path)
     :wrong_kind | :missing => if @is_optional { none } else { fail :missing(route.path) }

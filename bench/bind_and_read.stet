@@ -1,4 +1,4 @@
-// Times binding to a description as large as a kernel's, and then reading with that binding.
+// Times binding to a description as large as a kernel's, and then read_into with that binding.
 import ../probes { Binding, Layout, Member, Memory, Probe, Reading, Record, Request, Type }
 
 const record_count = 20_000
