@@ -12,8 +12,7 @@ import ./memories
 import ./paths
 import ./routes { Rewrite, RootNames, Route, only_type, parse }
 import ./scalars { scalar_of }
-import ./search { Outcome }
-import ./spots { Spots }
+import ./search
 import ./walkers
 import ./walks
 
@@ -142,10 +141,7 @@ fn Query.new(expected: Layout, root: Str, request: Request, rewrites: [Rewrite])
     fails BadProbe {
   claim if succeeds { result.is_for(request) }
 
-  path = match request {
-    :required(text) | :optional(text) => text
-  }
-
+  path = request.path()
   steps = parse(path)
   type = only_type(expected, root, steps, path)
   scalar = scalar_of(type, expected.pointer_width) else fail :not_a_value(path)
@@ -174,7 +170,7 @@ pub fn Probe.bind(self, running: Layout) -> Binding fails Refusal {
     invariant targets.size == slot
       and every done in 0..slot { @queries[done].allows(running, root, targets[done]) }
 
-    targets.push(query.target(query.locate(running, root)))
+    targets.push(query.locate(running, root))
   }
 
   bindings.flatten(targets, running.pointer_width)
@@ -183,47 +179,33 @@ pub fn Probe.bind(self, running: Layout) -> Binding fails Refusal {
 // Every spot of the expected kind is at the target, and there is one. Or else the path is optional,
 // and is missing. Either way, it couldn't mean something else behind an opaque pointer.
 spec fn Query.allows(self, running: Layout, root: Text, target: Target?) -> Bool {
-  Spots { all: spots, would_follow_opaque } = @route.ends(running, root)
-  if would_follow_opaque { return false }
+  spots = @route.ends(running, root)
+  if spots.would_follow_opaque { return false }
   Target { location, expected } = target else return @is_optional and @is_missing(running, root)
-  expected == @expected and Outcome.found(location).is_right_for(running, @expected.kind(), spots)
+  expected == @expected and spots.are_only_at(running, @expected.kind(), location)
 }
 
 // It leads nowhere at all, or only to fields of other kinds that its aliases allow for.
 spec fn Query.is_missing(self, running: Layout, root: Text) -> Bool {
-  spots = @route.ends(running, root).all
-  spots.is_empty()
-    or (Outcome.wrong_kind.is_right_for(running, @expected.kind(), spots)
-      and @route.keeps_its_kinds(running, root))
+  @route.ends(running, root).never_have(running, @expected.kind())
+    and @route.keeps_its_kinds(running, root)
 }
 
 spec fn Query.can_bind(self, running: Layout, root: Text) -> Bool {
   any target: Target? { @allows(running, root, target) }
 }
 
-fn Query.locate(self, running: Layout, root: Str) -> Outcome {
-  claim if result is :found(location) { location.scalar.kind() == @expected.kind() }
+// Returns none if the field should read as absent.
+fn Query.locate(self, running: Layout, root: Str) -> Target? fails Refusal {
+  claim if succeeds { @allows(running, root, result) } else { not @can_bind(running, root) }
 
   candidates = @route.search(running, root)
-  outcome = candidates.outcome(running, @expected.kind())
-  if candidates.would_follow_opaque and outcome is not :ambiguous(_, _) { return :wrong_kind }
-  if outcome is :wrong_kind and @route.aliases_allow_kinds(running, root) {
-    :missing
-  } else {
-    outcome
-  }
-}
-
-// Returns none if the field should read as absent.
-fn Query.target(self, outcome: Outcome) -> Target? fails Refusal {
-  require if outcome is :found(location) { location.scalar.kind() == @expected.kind() }
-  claim succeeds == (outcome is :found(_) or (outcome is :missing and @is_optional))
-  claim if succeeds { (result is none) == (outcome is :missing) }
-
-  match outcome {
+  locations = candidates.locations(running, @expected.kind())
+  match @route.outcome(running, root, candidates, locations, @is_optional) {
     :found(location) => Target { location, expected: @expected }
-    :missing => if @is_optional { none } else { fail :missing(@route.path) }
-    :wrong_kind => fail :wrong_kind(@route.path)
+    :absent => none
     :ambiguous(one, other) => fail :ambiguous(@route.path, one, other)
+    :wrong_kind => fail :wrong_kind(@route.path)
+    :missing => fail :missing(@route.path)
   }
 }

@@ -68,7 +68,7 @@ pub fn only_type(expected: Layout, record: Str, steps: [Step], path: Str) -> Typ
 
   // Pointers in one place are read in the same way, whatever they point to.
   is_one_pointer = types.all(type => type is (:pointer(_) | :opaque_pointer))
-    and candidates.outcome(expected, :pointer) is :found(_)
+    and candidates.locations(expected, :pointer) is [_]
   if types.size > 1 and not is_one_pointer { fail :ambiguous_path(path) }
   first
 }
@@ -151,6 +151,39 @@ pub fn Route.search(self, running: Layout, root: Str) -> Candidates {
   reached[@step_count]
 }
 
+// How the search for a path ends. A probe's match is a Location, and a walk's is a Site.
+pub type Outcome<Match> = found(Match) | absent | ambiguous(Match, Match) | wrong_kind | missing
+
+// The one rule for a probe's paths and a walk's. The candidates are from this route's search, and
+// the matches are the different ones among them that have the right kind.
+pub fn Route.outcome<Match: Equal + Copy>(
+  self,
+  running: Layout,
+  root: Str,
+  candidates: Candidates,
+  matches: [Match],
+  is_optional: Bool,
+) -> Outcome<Match> {
+  spec spots = @ends(running, root)
+  spec is_missing =
+    matches.is_empty() and not spots.would_follow_opaque and @keeps_its_kinds(running, root)
+  proved require candidates.stands_for(spots)
+  claim (result is :found(_)) == (matches.size == 1 and not spots.would_follow_opaque)
+  claim (result is :ambiguous(_, _)) == (matches.size > 1)
+  claim (result is :absent) == (is_missing and is_optional)
+  claim (result is :missing) == (is_missing and not is_optional)
+  claim if result is :found(only) { only == matches[0] }
+  claim if result is :ambiguous(one, other) { one == matches[0] and other == matches[1] }
+
+  match matches {
+    [one, other, ..] => :ambiguous(one, other)
+    _ if candidates.would_follow_opaque => :wrong_kind
+    [only] => :found(only)
+    [] if not candidates.is_empty() and not @aliases_allow_kinds(running, root) => :wrong_kind
+    [] => if is_optional { :absent } else { :missing }
+  }
+}
+
 // It leads nowhere at all, or it has aliases and they allow for each field that it meets.
 pub spec fn Route.keeps_its_kinds(self, running: Layout, root: Text) -> Bool {
   @ends(running, root).all.is_empty()
@@ -159,7 +192,7 @@ pub spec fn Route.keeps_its_kinds(self, running: Layout, root: Text) -> Bool {
 }
 
 // A field that one spelling can't use hasn't changed kind if another spelling can.
-pub fn Route.aliases_allow_kinds(self, running: Layout, root: Str) -> Bool {
+fn Route.aliases_allow_kinds(self, running: Layout, root: Str) -> Bool {
   claim if not @ends(running, root).all.is_empty() { result == @keeps_its_kinds(running, root) }
 
   has_aliases = @legs.size > @step_count

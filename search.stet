@@ -73,28 +73,6 @@ pub spec fn Candidates.stands_for(self, spots: Spots) -> Bool {
     }
 }
 
-pub type Outcome = found(Location) | ambiguous(Location, Location) | wrong_kind | missing
-
-// Whether it's the outcome for a path that could lead to all of these spots.
-pub spec fn Outcome.is_right_for(self, layout: Layout, kind: Kind, spots: [Spot?]) -> Bool {
-  match self {
-    :found(location) => is_among(layout, kind, location, spots) and every each in spots {
-      if each is some(spot) and spot.has_kind(layout, kind) { spot.is_at(layout, location) }
-    }
-    :ambiguous(one, other) =>
-      one != other and is_among(layout, kind, one, spots) and is_among(layout, kind, other, spots)
-    :wrong_kind => not spots.is_empty() and every each in spots {
-      if each is some(spot) { not spot.has_kind(layout, kind) }
-    }
-    :missing => spots.is_empty()
-  }
-}
-
-spec fn is_among(layout: Layout, kind: Kind, location: Location, spots: [Spot?]) -> Bool {
-  location.scalar.kind() == kind
-    and any each in spots { each is some(spot) and spot.is_at(layout, location) }
-}
-
 pub fn Candidates.empty() -> Candidates {
   claim result.stands_for(Spots { all: [] })
 
@@ -164,22 +142,38 @@ pub fn types_along(layout: Layout, root: Str, steps: [Step]) -> List<Set<Type>> 
   along
 }
 
-// Ends the search, for a path that should lead to a value of this kind.
-pub fn Candidates.outcome(self, layout: Layout, kind: Kind) -> Outcome {
-  claim if result is :found(location) { location.scalar.kind() == kind }
+// Whether the steps lead nowhere, not even to a field of the wrong kind.
+pub fn Candidates.is_empty(self) -> Bool {
   claim every spots: Spots {
-    if @stands_for(spots) { result.is_right_for(layout, kind, spots.all) }
+    if @stands_for(spots) { result == spots.all.is_empty() }
   }
 
-  var matches = List<Location>(), saw_wrong_kind = @saw_wrong_kind
+  prove @has(none) == @saw_wrong_kind
+  prove every _, places in @places { @has(places[0].spot()) }
+  @places.is_empty() and not @saw_wrong_kind
+}
+
+// A probe's matches: the different values of this kind, up to two of them.
+pub fn Candidates.locations(self, layout: Layout, kind: Kind) -> List<Location> {
+  claim every location in result { location.scalar.kind() == kind }
+  claim every spots: Spots {
+    if @stands_for(spots) {
+      match result {
+        [] => spots.never_have(layout, kind)
+        [only] => spots.are_only_at(layout, kind, only)
+        [one, other, ..] =>
+          one != other and spots.have(layout, kind, one) and spots.have(layout, kind, other)
+      }
+    }
+  }
+
+  var matches = List<Location>()
   places = @all_places()
   for at, place in places {
     invariant every location in matches {
       location.scalar.kind() == kind and any done in places { done.spot().is_at(layout, location) }
     }
 
-    invariant if saw_wrong_kind { @saw_wrong_kind or at > 0 }
-    invariant saw_wrong_kind or (not @saw_wrong_kind and matches.size == at)
     invariant every done in places[..at] {
       if done.spot().has_kind(layout, kind) {
         any location in matches { done.spot().is_at(layout, location) }
@@ -188,8 +182,6 @@ pub fn Candidates.outcome(self, layout: Layout, kind: Kind) -> Outcome {
 
     if scalar_of(place.type, layout.pointer_width) is some(scalar) and scalar.kind() == kind {
       matches.push(Location { pointers: place.pointers, bit_offset: place.bit_offset, scalar })
-    } else {
-      saw_wrong_kind = true
     }
   }
 
@@ -202,26 +194,27 @@ pub fn Candidates.outcome(self, layout: Layout, kind: Kind) -> Outcome {
     }
   }
 
-  prove @has(none) == @saw_wrong_kind and if places.size > 0 { @has(places[0].spot()) }
   prove every spots: Spots {
     if @stands_for(spots) {
-      every location in matches { is_among(layout, kind, location, spots.all) }
+      every location in matches { spots.have(layout, kind, location) }
     }
   }
 
-  choose(matches, saw_wrong_kind)
+  first_two_different(matches)
 }
 
-fn choose(matches: [Location], saw_wrong_kind: Bool) -> Outcome {
-  // Nothing is guessed: a location is only chosen if every match agrees with it.
-  claim if result is :found(chosen) { matches.has(chosen) and matches.all(each => each == chosen) }
-  claim if result is :ambiguous(a, b) { a != b and matches.has(a) and matches.has(b) }
-  claim (result is :missing) == (matches.is_empty() and not saw_wrong_kind)
-  claim (result is :wrong_kind) == (matches.is_empty() and saw_wrong_kind)
+// Matches that are the same count as one, and two that differ are enough to refuse a path.
+fn first_two_different<Match: Equal + Copy>(matches: [Match]) -> List<Match> {
+  // Nothing is guessed: a match is only given alone if every other agrees with it.
+  claim match result {
+    [] => matches.is_empty()
+    [only] => matches.has(only) and matches.all(each => each == only)
+    [one, other, ..] => one != other and matches.has(one) and matches.has(other)
+  }
 
-  first = matches.first() else return if saw_wrong_kind { :wrong_kind } else { :missing }
-  other = matches.first_where(each => each != first) else return :found(first)
-  :ambiguous(first, other)
+  first = matches.first() else return []
+  other = matches.first_where(each => each != first) else return [first]
+  [first, other]
 }
 
 // What one of a walk's paths should lead to: a pointer, a record of one name, or else any record.
@@ -238,63 +231,52 @@ pub fn Candidates.goal_given(self, wanted: Goal) -> Goal {
   if @places.has(:record(name)) { wanted } else { :record(none) }
 }
 
-// With a site come the names of the records that are there, or are pointed to from there. A union
-// can have several, and an opaque pointer has none.
-pub type WalkOutcome = found(Site, List<Text>) | ambiguous(Site, Site) | wrong_kind | missing
-
-pub spec fn WalkOutcome.is_right_for(self, goal: Goal, spots: Spots) -> Bool {
-  match self {
-    :found(site, records) => spots.are_only_on(goal, site)
-      and every record: Text { records.has(record) == spots.name(goal, record) }
-    :ambiguous(one, other) => one != other and spots.reach(goal, one) and spots.reach(goal, other)
-    :wrong_kind => not spots.all.is_empty() and spots.never_meet(goal)
-    :missing => spots.all.is_empty()
-  }
-}
-
-// Like outcome, for one of a walk's paths.
-pub fn Candidates.walk_outcome(self, goal: Goal) -> WalkOutcome {
+// A walk's matches: the different sites that meet its goal, up to two of them.
+pub fn Candidates.sites(self, goal: Goal) -> List<Site> {
   claim every spots: Spots {
-    if @stands_for(spots) { result.is_right_for(goal, spots) }
-  }
-
-  places = @all_places()
-  matches = places.filter(place => match goal {
-    :pointer => place.type is (:pointer(_) | :opaque_pointer)
-    :record(wanted) => place.type is :record(name) and (wanted is none or wanted == name)
-  })
-
-  prove every place in matches { @has(place.spot()) and place.spot().meets(goal) }
-  prove @has(none) == @saw_wrong_kind and if places.size > 0 { @has(places[0].spot()) }
-
-  // If a match was dropped, two others were kept, and they differ.
-  prove every spot: Spot {
-    if @covers(spot) and spot.meets(goal) {
-      (any place in matches { place.spot() == spot }) or any one in matches {
-        any other in matches { one.site() != other.site() }
+    if @stands_for(spots) {
+      match result {
+        [] => spots.never_meet(goal)
+        [only] => spots.are_only_on(goal, only)
+        [one, other, ..] => one != other and spots.reach(goal, one) and spots.reach(goal, other)
       }
     }
   }
 
-  first = matches.first() else {
-    return if @saw_wrong_kind or not places.is_empty() { :wrong_kind } else { :missing }
+  places = @all_places().filter(place => goal.is_met_by(place.type))
+  prove every place in places { @has(place.spot()) and place.spot().meets(goal) }
+
+  // If a match was dropped, two others were kept, and they differ.
+  prove every spot: Spot {
+    if @covers(spot) and spot.meets(goal) {
+      (any place in places { place.spot() == spot }) or any one in places {
+        any other in places { one.site() != other.site() }
+      }
+    }
   }
 
-  site = first.site()
-  if matches.first_where(place => place.site() != site) is some(other) {
-    return :ambiguous(site, other.site())
+  first_two_different(places.map(place => place.site()))
+}
+
+// The names of the records that meet the goal, or that its pointers point to. A union can have
+// several at one site, and an opaque pointer has none.
+pub fn Candidates.records(self, goal: Goal) -> List<Text> {
+  claim every spots: Spots, record: Text {
+    if @stands_for(spots) { result.has(record) == spots.name(goal, record) }
   }
 
-  records = matches.filter_map(place => match place.type {
-    :pointer(record) | :record(record) => some(Text(record))
+  prove every _, places in @places { @has(places[0].spot()) }
+  @places.filter_map((type, _) => match type {
+    :pointer(record) | :record(record) if goal.is_met_by(type) => some(Text(record))
     else => none
   })
+}
 
-  prove every record: Text {
-    records.has(record) == any place in matches { names(place.type, goal, record) }
+fn Goal.is_met_by(self, type: Type) -> Bool {
+  match self {
+    :pointer => type is (:pointer(_) | :opaque_pointer)
+    :record(wanted) => type is :record(name) and (wanted is none or wanted == name)
   }
-
-  :found(site, records)
 }
 
 fn Place.site(self) -> Site { Site { pointers: @pointers, bit_offset: @bit_offset } }

@@ -1,8 +1,12 @@
 import ./layouts { Member, Record }
 import ./paths
+import ./routes { Outcome, Route }
 
-fn search(layout: Layout, path: Str, kind: Kind = :integer) -> Outcome {
-  Candidates.at_root("task").after(layout, paths.parse(path)).outcome(layout, kind)
+// The path is required, and has no aliases.
+fn search(layout: Layout, path: Str, kind: Kind = :integer) -> Outcome<Location> {
+  route = Route(layout, "task", path, paths.parse(path), [])
+  candidates = route.search(layout, "task")
+  route.outcome(layout, "task", candidates, candidates.locations(layout, kind), is_optional: false)
 }
 
 fn task_with(take members: List<Member>) -> Layout {

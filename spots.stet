@@ -83,6 +83,24 @@ pub spec fn Spot.is_at(self, layout: Layout, location: Location) -> Bool {
     and scalar_of(@type, layout.pointer_width) == location.scalar
 }
 
+// Some spot has the kind, and all that do are at the location.
+pub spec fn Spots.are_only_at(self, layout: Layout, kind: Kind, location: Location) -> Bool {
+  @have(layout, kind, location) and every each in @all {
+    if each is some(spot) and spot.has_kind(layout, kind) { spot.is_at(layout, location) }
+  }
+}
+
+pub spec fn Spots.have(self, layout: Layout, kind: Kind, location: Location) -> Bool {
+  location.scalar.kind() == kind
+    and any each in @all { each is some(spot) and spot.is_at(layout, location) }
+}
+
+pub spec fn Spots.never_have(self, layout: Layout, kind: Kind) -> Bool {
+  every each in @all {
+    if each is some(spot) { not spot.has_kind(layout, kind) }
+  }
+}
+
 pub spec fn Spot.meets(self, goal: Goal) -> Bool {
   match (goal, @type) {
     (:pointer, :pointer(_) | :opaque_pointer) | (:record(none), :record(_)) => true

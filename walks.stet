@@ -187,9 +187,10 @@ fn expected_route(
   (path, steps) = if written is some(text) { (text, steps_of(role, text)) } else { ("", []) }
   _ = only_type(expected, root, steps, path)
   goal: Goal = if role is (:first | :next) { :pointer } else { :record(none) }
-  :found(site, records) = Candidates.at_root(root).after(expected, steps).walk_outcome(goal)
-    else fail BadWalk.wrong_kind(role, path)
-  (Route(expected, root, path, steps, rewrites), Landing { path, site, records })
+  candidates = Candidates.at_root(root).after(expected, steps)
+  [site] = candidates.sites(goal) else fail BadWalk.wrong_kind(role, path)
+  landing = Landing { path, site, records: candidates.records(goal) }
+  (Route(expected, root, path, steps, rewrites), landing)
 }
 
 // Finds the walk's paths in the running version, and checks that their types agree.
@@ -326,24 +327,25 @@ spec fn Landing.is_for(self, goal: Goal, spots: Spots) -> Bool {
 fn Walk.locate(self, route: Route, wanted: Goal, running: Layout, root: Str) -> Landing?
     fails WalkRefusal {
   spec spots = route.ends(running, root)
-  spec goal = spots.goal_given(wanted)
+  spec due = spots.goal_given(wanted)
   claim fails
-    == (is_refused(route, goal, running, root)
-      or (is_missing(route, goal, running, root) and not @is_optional))
-  claim if succeeds { (result is none) == is_missing(route, goal, running, root) }
+    == (is_refused(route, due, running, root)
+      or (is_missing(route, due, running, root) and not @is_optional))
+  claim if succeeds { (result is none) == is_missing(route, due, running, root) }
   claim if succeeds and result is some(landing) {
-    landing.is_for(goal, spots)
+    landing.is_for(due, spots)
   } else {
-    every site: Site { not spots.settle_on(goal, site) }
+    every site: Site { not spots.settle_on(due, site) }
   }
 
   candidates = route.search(running, root)
-  match candidates.walk_outcome(candidates.goal_given(wanted)) {
+  goal = candidates.goal_given(wanted)
+  match route.outcome(running, root, candidates, candidates.sites(goal), @is_optional) {
+    :found(site) => Landing { path: route.path, site, records: candidates.records(goal) }
+    :absent => none
     :ambiguous(one, other) => fail :ambiguous(route.path, one, other)
-    _ if candidates.would_follow_opaque => fail :wrong_kind(route.path)
-    :found(site, records) => Landing { path: route.path, site, records }
-    :wrong_kind if not route.aliases_allow_kinds(running, root) => fail :wrong_kind(route.path)
-    :wrong_kind | :missing => if @is_optional { none } else { fail :missing(route.path) }
+    :wrong_kind => fail :wrong_kind(route.path)
+    :missing => fail :missing(route.path)
   }
 }
 
