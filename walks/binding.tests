@@ -1,6 +1,6 @@
 // Where a walk's paths are found in the running version, and when it's absent or refused.
 // heads.tests has the rules about which record a head has to be.
-import ../probes { Layout, Member, Record, Type, Walk, WalkAlias, WalkRequest }
+import ../layouts { Member, Record, Type }
 import ../tests/lists {
   all_three, batch, both, children, expected_kernel, family, family_walk, holding, kernel,
   list_head, moved_children, moved_sibling, optional_family, rebuilt_with, record, ring_of_three,

@@ -1,5 +1,4 @@
 // Mistakes in a walk. heads.tests has those about which record a head is.
-import ../probes { BadWalk, Layout, Walk, WalkAlias, WalkRequest }
 import ../tests/lists {
   both, children, expected_kernel, family, holding, list_head, optional_family, sibling, task_types,
   walked,

@@ -1,5 +1,5 @@
 // Rings of several styles, and which record each one's head has to be.
-import ../probes { Layout, Member, Type, Walk, WalkRefusal, WalkRequest }
+import ../layouts { Member, Type }
 import ../tests/lists {
   batch, both, family_walk, holding, kernel, list_head, record, task_types, walked,
 }
