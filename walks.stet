@@ -18,8 +18,7 @@ pub type Walk {
   item: RootNames,
   first: Route,
   next: Route,
-  link: Route,   // If there's no link, this has no steps, so it leads to the item itself.
-  head: Route?,  // This has no steps if it's the owner.
-  head_record: HeadRecord = :pointed_to,
+  link: Route?,  // It has none if the pointers point at the item itself.
+  head: Head?,   // It has none if the list ends with a null.
   is_optional: Bool,
 }

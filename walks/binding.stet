@@ -29,22 +29,30 @@ pub fn Walk.bind(self, running: Layout) -> BoundWalk fails WalkRefusal {
   next = @locate(@next, :pointer, running, item)
   pointed_to = common_record(first, next)
   proof common_record_is_pointed_to(self, Version { running, owner, item }, first, next)
-  link = @locate(@link, :record(pointed_to), running, item)
-  head: Landing? = if @head is some(route) {
-    wanted = pointed_to.map(record => @head_record.name_given(record, owner))
-    @locate(route, :record(wanted), running, owner) else return BoundWalk(none)
+  link = if @link is some(route) {
+    @locate(route, :record(pointed_to), running, item)
   } else {
     none
   }
 
-  (some(first_at), some(next_at), some(link_at)) = (first, next, link) else return BoundWalk(none)
-  landings = Landings { first: first_at, next: next_at, link: link_at, head }
-  if landings.first_misfit(@head_record, owner) is some((_, path)) { fail :wrong_kind(path) }
+  head = if @head is some(wanted) {
+    record = pointed_to.map(name => wanted.record_given(name, owner))
+    @locate(wanted.route, :record(record), running, owner)
+  } else {
+    none
+  }
+
+  (some(first_at), some(next_at)) = (first, next) else return BoundWalk(none)
+  if @link is not none and link is none { return BoundWalk(none) }
+  if @head is not none and head is none { return BoundWalk(none) }
+
+  landings = Landings { first: first_at, next: next_at, link, head }
+  if @first_misfit(landings, owner, item) is some((_, path)) { fail :wrong_kind(path) }
   BoundWalk(Links {
     pointer_width: running.pointer_width,
     first: first_at.site,
     next: next_at.site,
-    link_offset: link_at.site.bit_offset / 8,
+    link_offset: if link is some(landing) { landing.site.bit_offset / 8 } else { 0 },
     head: head?.site,
   })
 }

@@ -24,58 +24,58 @@ fn checked_walk(expected: Layout, request: WalkRequest, aliases: [WalkAlias]) ->
     }
   }
 
-  (first, first_at) = expected_route(expected, request.owner, :first, request.first, rewrites)
-  (next, next_at) = expected_route(expected, request.item, :next, request.next, rewrites)
-  (link, link_at) = expected_route(expected, request.item, :link, request.link, rewrites)
-  var walk = Walk { owner, item, first, next, link, head: none, is_optional: request.is_optional }
-  var landings = Landings { first: first_at, next: next_at, link: link_at, head: none }
-  if request.head is some(path) {
-    (head, head_at) = expected_route(expected, request.owner, :head, path, rewrites)
-    walk.head = head
-    landings.head = head_at
-
-    // A head of another type can only be told by its having first as a field.
-    if head_at.records is [record]
-        and not first_at.is_only(record)
-        and is_field_of(parse(request.first), steps_of(:head, path)) {
-      walk.head_record = if path.is_empty() { :owner } else { :named(record) }
-    }
+  first = check_path(expected, :first, request.owner, request.first, rewrites)
+  next = check_path(expected, :next, request.item, request.next, rewrites)
+  link = request.link.map(path => check_path(expected, :link, request.item, path, rewrites))
+  head = request.head.map(path => check_path(expected, :head, request.owner, path, rewrites))
+  walk = Walk {
+    owner,
+    item,
+    first: first.route,
+    next: next.route,
+    link: link?.route,
+    head: head.map(path => Head(path, first)),
+    is_optional: request.is_optional,
   }
 
-  if landings.first_misfit(walk.head_record, request.owner) is some((role, path)) {
+  landings = Landings {
+    first: first.landing,
+    next: next.landing,
+    link: link?.landing,
+    head: head?.landing,
+  }
+
+  if walk.first_misfit(landings, request.owner, request.item) is some((role, path)) {
     fail BadWalk.wrong_kind(role, path)
   }
 
   // Two lists can have the same types, so only the paths can tell them apart.
-  if request.link is some(path) and not parse(request.next).starts_with(parse(path)) {
-    fail BadWalk.other_list(:link, path)
+  if link is some(outer) and not next.steps.starts_with(outer.steps) {
+    fail BadWalk.other_list(:link, outer.landing.path)
   }
 
-  if request.head is some(path) and not parse(request.first).starts_with(steps_of(:head, path)) {
-    fail BadWalk.other_list(:head, path)
+  if head is some(outer) and not first.steps.starts_with(outer.steps) {
+    fail BadWalk.other_list(:head, outer.landing.path)
   }
 
   walk
 }
 
-// Only a head's path may be empty.
-fn steps_of(role: Role, path: Str) -> List<Step> fails BadProbe {
-  if role is :head and path.is_empty() { [] } else { parse(path) }
-}
+// A path that has one meaning in the expected types, and ends at the kind that its role needs.
+data CheckedPath { steps: List<Step>, route: Route, landing: Landing }
 
-// With no path, it leads to the root itself.
-fn expected_route(
+fn check_path(
   expected: Layout,
-  root: Str,
   role: Role,
-  written: Text?,
+  root: Str,
+  path: Str,
   rewrites: [Rewrite],
-) -> (Route, Landing) fails BadProbe | BadWalk {
-  (path, steps) = if written is some(text) { (text, steps_of(role, text)) } else { ("", []) }
+) -> CheckedPath fails BadProbe | BadWalk {
+  steps = if role is :head and path == owner_path { [] } else { parse(path) }
   _ = only_type(expected, root, steps, path)
   goal: Goal = if role is (:first | :next) { :pointer } else { :record(none) }
   candidates = Candidates.at_root(root).after(expected, steps)
   [site] = candidates.sites(goal) else fail BadWalk.wrong_kind(role, path)
-  landing = Landing { path, site, records: candidates.records(goal) }
-  (Route(expected, root, path, steps, rewrites), landing)
+  route = Route(expected, root, path, steps, rewrites)
+  CheckedPath { steps, route, landing: Landing { path, site, records: candidates.records(goal) } }
 }

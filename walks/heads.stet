@@ -1,19 +1,42 @@
-// Which record a ring's head has to be.
+// Which record a ring's head has to be. That's decided once, from the expected types, and then
+// holds in every version.
 
 part of walks
 
-// Which record a head has to be in any version: the one that the list's pointers point to, the
-// owner's, or the one of this name.
-type HeadRecord = pointed_to | owner | named(Text)
+// The route has no steps if the head is the owner.
+type Head { route: Route, record: HeadRecord }
 
-fn HeadRecord.name_given(self, pointed_to: Str, owner: Str) -> Text {
-  match self {
-    :pointed_to => pointed_to
-    :owner => owner
-    :named(name) => name
+type HeadRecord =
+  | pointed_to   // The record that the list's pointers point to, as with a kernel's list_head.
+  | owner        // The owner's, under any of its names, as with a queue that owns its items.
+  | named(Text)  // The record of just this name, as with a queue that's nested in the owner.
+
+// A head that the pointers don't point to can only be told by its having first as a field. Any
+// other has to be their record, and is a mistake in the walk if it isn't.
+fn Head.new(head: CheckedPath, first: CheckedPath) -> Head {
+  record: HeadRecord = match head.landing.records {
+    [name]
+      if not first.landing.is_only(name)
+        and is_field_of(first.steps, head.steps) => if head.steps.is_empty() {
+          :owner
+        } else {
+          :named(name)
+        }
+    else => :pointed_to
   }
+
+  Head { route: head.route, record }
 }
 
 fn is_field_of(inner: [Step], outer: [Step]) -> Bool {
   inner.starts_with(outer) and inner[outer.size..] is [:field(_)]
+}
+
+// The head's record in one version, given that version's names for the other two.
+fn Head.record_given(self, pointed_to: Str, owner: Str) -> Text {
+  match @record {
+    :pointed_to => pointed_to
+    :owner => owner
+    :named(name) => name
+  }
 }

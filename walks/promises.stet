@@ -7,15 +7,15 @@ spec fn Walk.is_for(self, request: WalkRequest) -> Bool {
   @is_optional == request.is_optional
     and @first.path == request.first
     and @next.path == request.next
-    and @link.path == (request.link else "")
-    and @head?.path == request.head
+    and @link?.path == request.link
+    and @head?.route.path == request.head
 }
 
 // The running types, and their names for the owner and the item.
 data Version { running: Layout, owner: Text, item: Text }
 
-// First and next each lead to just one place, and point to one record. Link leads to just one of
-// that record, and head to just one of the record that it has to be. The links have those places.
+// First and next each lead to just one place, and point to one record. The link and the head are
+// right for that record, and the links have all of those places.
 spec fn Walk.has_links(self, version: Version, links: Links) -> Bool {
   Version { running, owner, item } = version
   links.pointer_width == running.pointer_width
@@ -23,17 +23,26 @@ spec fn Walk.has_links(self, version: Version, links: Links) -> Bool {
     and @next.ends(running, item).settle_on(:pointer, links.next)
     and any record: Text {
       @points_to(version, record)
-        and (any site: Site {
-          @link.ends(running, item).settle_on(:record(record), site)
-            and site.pointers.is_empty()
-            and site.bit_offset / 8 == links.link_offset
-        })
-        and match (@head, links.head) {
-          (some(route), some(site)) => route.ends(running, owner)
-            .settle_on(:record(@head_record.name_given(record, owner)), site)
-          (route, site) => route is none and site is none
-        }
+        and @has_link_at(version, record, links.link_offset)
+        and @has_head_at(version, record, links.head)
     }
+}
+
+// Link leads to just one of the record, which isn't behind a pointer. With no link, it's the item.
+spec fn Walk.has_link_at(self, version: Version, record: Text, offset: Int) -> Bool {
+  link = @link else return record == version.item and offset == 0
+  any site: Site {
+    link.ends(version.running, version.item).settle_on(:record(record), site)
+      and site.pointers.is_empty()
+      and site.bit_offset / 8 == offset
+  }
+}
+
+// Head leads to just one of the record that it has to be.
+spec fn Walk.has_head_at(self, version: Version, pointed_to: Text, place: Site?) -> Bool {
+  Version { running, owner, .. } = version
+  (some(head), some(site)) = (@head, place) else return @head is none and place is none
+  head.route.ends(running, owner).settle_on(:record(head.record_given(pointed_to, owner)), site)
 }
 
 // First and next are found, and point to this record and no other.
@@ -58,17 +67,19 @@ spec fn Walk.may_be_absent(self, version: Version) -> Bool {
   @is_optional
     and (is_missing(@first, :pointer, running, owner)
       or is_missing(@next, :pointer, running, item)
-      or is_missing(@link, :record(none), running, item)
-      or (@head is some(head) and is_missing(head, :record(none), running, owner)))
+      or (@link is some(link) and is_missing(link, :record(none), running, item))
+      or (@head is some(head) and is_missing(head.route, :record(none), running, owner)))
     and not is_refused(@first, :pointer, running, owner)
     and not is_refused(@next, :pointer, running, item)
-    and (not is_refused(@link, :record(none), running, item) or any record: Text {
-      @points_to(version, record) and is_found(@link, :record(record), running, item)
+    and (if @link is some(link) and is_refused(link, :record(none), running, item) {
+      any record: Text {
+        @points_to(version, record) and is_found(link, :record(record), running, item)
+      }
     })
-    and if @head is some(head) and is_refused(head, :record(none), running, owner) {
+    and if @head is some(head) and is_refused(head.route, :record(none), running, owner) {
       any record: Text {
         @points_to(version, record)
-          and is_found(head, :record(@head_record.name_given(record, owner)), running, owner)
+          and is_found(head.route, :record(head.record_given(record, owner)), running, owner)
       }
     }
 }

@@ -12,6 +12,9 @@ pub data WalkRequest {
   is_optional: Bool = false,
 }
 
+// The path of a head that's the owner, in a request, a mistake or a refusal. No other may be empty.
+const owner_path = ""
+
 // Like a probe's Alias, but a walk has two roots. Each needs its own, even if they're one record.
 pub type WalkAlias = owner(Text) | item(Text) | field(Text, Text, Text)
 
@@ -34,18 +37,16 @@ BadWalk is Shown {
   fn text(self) -> Text {
     match self {
       :bad_path(mistake) => "{mistake}"
-      :wrong_kind(role, path) =>
-        "{subject(path)} can't be the walk's {role.name}, which is {need(role)}"
+      :wrong_kind(role, path) => {
+        subject = if path == owner_path { "the owner" } else { path }
+        "{subject} can't be the walk's {role.name}, which is {need(role)}"
+      }
       :other_list(role, path) => {
         pointer = if role is :link { "next" } else { "first" }
         "{path} can't be the walk's {role.name}, since {pointer}'s path doesn't begin with it"
       }
     }
   }
-}
-
-fn subject(path: Str) -> Str {
-  if path.is_empty() { "the owner" } else { path }
 }
 
 // Like a probe's Refusal, but what's ambiguous may be a record, which has no Location.
@@ -59,7 +60,8 @@ WalkRefusal is Shown {
   fn text(self) -> Text {
     match self {
       :missing(path) => "{Refusal.missing(path)}"
-      :wrong_kind("") => "the owner isn't the record that the list's pointers point to"
+      :wrong_kind(walks.owner_path) =>
+        "the owner isn't the record that the list's pointers point to"
       :wrong_kind(path) => "{Refusal.wrong_kind(path)}"
       :ambiguous(path, one, other) => "{path} is ambiguous: it could be {one}, or {other}"
       :ambiguous_root(one, other) => "{Refusal.ambiguous_root(one, other)}"
