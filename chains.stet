@@ -1,4 +1,9 @@
 // Follows a linked list through memory, once the places of its links are known.
+//
+// A list is followed in two ways, which both take each step by Links.follow. They differ for speed.
+// A walk in one call, Links.gather, keeps all of its items. So it finds a loop among those, and
+// reads each pointer once. A walk in batches keeps none, so it goes by Chain.after, and scouts.stet
+// has to read ahead for it to find a loop. That reads each pointer several times.
 
 part proofs/chains
 
@@ -95,13 +100,13 @@ fn Links.gather(self, memory: Memory, owner: u64, limit: Size, edit addresses: L
         and addresses[..next_look / 2].all_distinct(item => item)
 
     proof new_item_means_no_repeat(listing, addresses)
-    item = @item_at(pointer, head)
-    pointer = @pointer_at(memory, item, @next)
+    (item, onward) = @follow(memory, pointer, head)
+    pointer = onward
     prove listing.after(addresses.last()) == :item(item)
 
     if addresses.size == min(next_look, limit) {
       if addresses.find(item) is some(at) {
-        count = count_before_repeats(addresses, at, proof_only(listing))
+        count = count_distinct_kept(addresses, at, proof_only(listing))
 
         // This is a law: whatever the limit, at least half of what was followed is given.
         prove addresses.size <= 2 * count
@@ -119,9 +124,9 @@ fn Links.gather(self, memory: Memory, owner: u64, limit: Size, edit addresses: L
   :limited
 }
 
-// The item that follows these addresses is also the one at `at`, so they may have gone around a
-// loop more than once.
-fn count_before_repeats(addresses: [u64], at: Size, listing: ProofOnly<Listing>) -> Size {
+// How many of the addresses that a walk has kept come before its first repeat. The item that
+// follows them is also the one at `at`, so they may have gone around a loop more than once.
+fn count_distinct_kept(addresses: [u64], at: Size, listing: ProofOnly<Listing>) -> Size {
   require at < addresses.size
   proved require listing.starts_with(addresses)
     and listing.after(addresses.last()) == :item(addresses[at])
@@ -138,7 +143,8 @@ fn count_before_repeats(addresses: [u64], at: Size, listing: ProofOnly<Listing>)
   count
 }
 
-// The list of the owner record at an address.
+// The list of the owner record at an address. It serves only walks in batches and their scouts,
+// which remember no more than an item, since the memory may have changed by the next batch.
 internal data Chain { links: read Links, memory: Memory, owner: u64 }
 
 internal spec fn Chain.listing(self) -> Listing {
@@ -156,10 +162,7 @@ internal fn Chain.after(self, previous: u64?) -> u64 fails Ending {
     @links.pointer_at(@memory, @owner, @links.first)
   }
 
-  following = @links.item_at(pointer, @links.head_address(@memory, @owner))
-
-  // An item counts only if its next pointer can be read.
-  _ = @links.pointer_at(@memory, following, @links.next)
+  (following, _) = @links.follow(@memory, pointer, @links.head_address(@memory, @owner))
   following
 }
 
@@ -169,15 +172,17 @@ inline fn Links.head_address(self, memory: Memory, owner: u64) -> i128? fails En
   i128(@record_with(memory, owner, site)) + site.bit_offset / 8
 }
 
-// The item that one of the list's pointers points into. It fails if the list ends there.
-inline fn Links.item_at(self, pointer: u64, head: i128?) -> u64 fails Ending {
+// The item that one of the list's pointers points into, and that item's next pointer. It fails if
+// the list ends there, and an item counts only if its next pointer can be read.
+inline fn Links.follow(self, memory: Memory, pointer: u64, head: i128?) -> (u64, u64) fails Ending {
   if pointer == 0 {
     fail if head is none { :complete } else { :null }
   }
 
   if head == i128(pointer) { fail :complete }
   if pointer < u64(@link_offset) { fail :unreadable }
-  pointer - u64(@link_offset)
+  item = pointer - u64(@link_offset)
+  (item, @pointer_at(memory, item, @next))
 }
 
 // Returns the number that's stored there, even if it's 0.

@@ -1,5 +1,6 @@
-// Finds where a list first repeats, without keeping its items. This is Brent's method, in a form
-// that can stop and go on.
+// Finds where a list first repeats, for a walk in batches, which keeps none of its items. This is
+// Brent's method, in a form that can stop and go on. It reads about three times as far as the walk
+// has come, so a walk in one call looks among the items that it has kept instead.
 
 part proofs/scouts
 
@@ -66,7 +67,7 @@ fn Scout.advance(edit self, chain: Chain) {
     proof end_means_no_repeat(listing, @passed)
     @length = @passed
   } else if item == @mark {
-    @length = count_before_repeat(chain, @passed, @passed + 1 - @marked)
+    @length = count_distinct_by_rereading(chain, @passed, @passed + 1 - @marked)
   } else {
     @last = item
     @passed += 1
@@ -77,8 +78,9 @@ fn Scout.advance(edit self, chain: Chain) {
   }
 }
 
-// The list goes around a loop of `period` items, and the one after the first `most` is a repeat.
-fn count_before_repeat(chain: Chain, most: Int, period: Int) -> Int {
+// How many items come before the first repeat, found by following the list again from its start. It
+// goes around a loop of `period` items, and the one after the first `most` is a repeat.
+fn count_distinct_by_rereading(chain: Chain, most: Int, period: Int) -> Int {
   spec listing = chain.listing()
   spec marked = most + 1 - period
   spec is_loop = marked > 0
