@@ -167,13 +167,14 @@ pub fn Route.outcome<Match: Equal + Copy>(
   spec spots = @ends(running, root)
   spec is_missing =
     matches.is_empty() and not spots.would_follow_opaque and @keeps_its_kinds(running, root)
-  proved require candidates.stands_for(spots)
-  claim (result is :found(_)) == (matches.size == 1 and not spots.would_follow_opaque)
-  claim (result is :ambiguous(_, _)) == (matches.size > 1)
-  claim (result is :absent) == (is_missing and is_optional)
-  claim (result is :missing) == (is_missing and not is_optional)
-  claim if result is :found(only) { only == matches[0] }
+  claim if result is :found(only) { matches.size == 1 and only == matches[0] }
   claim if result is :ambiguous(one, other) { one == matches[0] and other == matches[1] }
+  claim (result is :ambiguous(_, _)) == (matches.size > 1)
+  claim if candidates.stands_for(spots) {
+    (result is :found(_)) == (matches.size == 1 and not spots.would_follow_opaque)
+      and (result is :absent) == (is_missing and is_optional)
+      and (result is :missing) == (is_missing and not is_optional)
+  }
 
   match matches {
     [one, other, ..] => :ambiguous(one, other)

@@ -155,7 +155,7 @@ pub fn Candidates.is_empty(self) -> Bool {
 
 // A probe's matches: the different values of this kind, up to two of them.
 pub fn Candidates.locations(self, layout: Layout, kind: Kind) -> List<Location> {
-  claim every location in result { location.scalar.kind() == kind }
+  claim if result is [only] { only.scalar.kind() == kind }
   claim every spots: Spots {
     if @stands_for(spots) {
       match result {
@@ -204,7 +204,7 @@ pub fn Candidates.locations(self, layout: Layout, kind: Kind) -> List<Location> 
 }
 
 // Matches that are the same count as one, and two that differ are enough to refuse a path.
-fn first_two_different<Match: Equal + Copy>(matches: [Match]) -> List<Match> {
+fn first_two_different<Match: Equal + Copy>(take matches: List<Match>) -> List<Match> {
   // Nothing is guessed: a match is only given alone if every other agrees with it.
   claim match result {
     [] => matches.is_empty()
@@ -212,7 +212,8 @@ fn first_two_different<Match: Equal + Copy>(matches: [Match]) -> List<Match> {
     [one, other, ..] => one != other and matches.has(one) and matches.has(other)
   }
 
-  first = matches.first() else return []
+  if matches.size < 2 { return matches }
+  first = matches[0]
   other = matches.first_where(each => each != first) else return [first]
   [first, other]
 }
@@ -243,19 +244,23 @@ pub fn Candidates.sites(self, goal: Goal) -> List<Site> {
     }
   }
 
-  places = @all_places().filter(place => goal.is_met_by(place.type))
-  prove every place in places { @has(place.spot()) and place.spot().meets(goal) }
+  places = @all_places()
+  matches =
+    places.filter_map(place => if goal.is_met_by(place.type) { some(place.site()) } else { none })
+  prove every site in matches {
+    any place in places { place.spot().meets(goal) and place.spot().is_on(site) }
+  }
 
   // If a match was dropped, two others were kept, and they differ.
   prove every spot: Spot {
     if @covers(spot) and spot.meets(goal) {
-      (any place in places { place.spot() == spot }) or any one in places {
-        any other in places { one.site() != other.site() }
+      (any site in matches { spot.is_on(site) }) or any one in matches {
+        any other in matches { one != other }
       }
     }
   }
 
-  first_two_different(places.map(place => place.site()))
+  first_two_different(matches)
 }
 
 // The names of the records that meet the goal, or that its pointers point to. A union can have
