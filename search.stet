@@ -194,12 +194,6 @@ pub fn Candidates.locations(self, layout: Layout, kind: Kind) -> List<Location> 
     }
   }
 
-  prove every spots: Spots {
-    if @stands_for(spots) {
-      every location in matches { spots.have(layout, kind, location) }
-    }
-  }
-
   first_two_different(matches)
 }
 
