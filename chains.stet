@@ -143,8 +143,8 @@ fn count_distinct_kept(addresses: [u64], at: Size, listing: ProofOnly<Listing>) 
   count
 }
 
-// The list of the owner record at an address. It serves only walks in batches and their scouts,
-// which remember no more than an item, since the memory may have changed by the next batch.
+// The list of the owner record at an address. It serves only walks in batches and their scouts.
+// Those keep an item and not its next pointer, so each step reads all that it needs again.
 internal data Chain { links: read Links, memory: Memory, owner: u64 }
 
 internal spec fn Chain.listing(self) -> Listing {

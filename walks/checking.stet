@@ -34,7 +34,7 @@ fn checked_walk(expected: Layout, request: WalkRequest, aliases: [WalkAlias]) ->
     first: first.route,
     next: next.route,
     link: link?.route,
-    head: head.map(path => Head(path, first)),
+    head: head.map(path => Head { route: path.route, record: HeadRecord(path, first) }),
     is_optional: request.is_optional,
   }
 

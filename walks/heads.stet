@@ -13,19 +13,10 @@ type HeadRecord =
 
 // A head that the pointers don't point to can only be told by its having first as a field. Any
 // other has to be their record, and is a mistake in the walk if it isn't.
-fn Head.new(head: CheckedPath, first: CheckedPath) -> Head {
-  record: HeadRecord = match head.landing.records {
-    [name]
-      if not first.landing.is_only(name)
-        and is_field_of(first.steps, head.steps) => if head.steps.is_empty() {
-          :owner
-        } else {
-          :named(name)
-        }
-    else => :pointed_to
-  }
-
-  Head { route: head.route, record }
+fn HeadRecord.new(head: CheckedPath, first: CheckedPath) -> HeadRecord {
+  [name] = head.landing.records else return :pointed_to
+  if first.landing.is_only(name) or not is_field_of(first.steps, head.steps) { return :pointed_to }
+  if head.steps.is_empty() { :owner } else { :named(name) }
 }
 
 fn is_field_of(inner: [Step], outer: [Step]) -> Bool {
