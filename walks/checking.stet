@@ -71,6 +71,8 @@ fn check_path(
   path: Str,
   rewrites: [Rewrite],
 ) -> CheckedPath fails BadProbe | BadWalk {
+  claim if succeeds { result.route.path == path }
+
   steps = if role is :head and path == owner_path { [] } else { parse(path) }
   _ = only_type(expected, root, steps, path)
   goal: Goal = if role is (:first | :next) { :pointer } else { :record(none) }
